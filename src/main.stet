@@ -1,0 +1,32 @@
+// dealer --listen HOST:PORT
+//
+// Simulates a card dealing machine, for its remotes to call over TCP. README.md has the protocol.
+import cli
+import net
+import shared_state
+import tasks
+import server/listener
+import ./machine { Machine }
+import ./state { Shared }
+import ./talk
+
+// Simulates a card dealing machine.
+data Options is cli.Cli {
+  listen: net.Address,  // where remotes connect
+}
+
+// The exit code is 2 for a bad option, and 1 for any other failure.
+fn main() {
+  options = cli.read<Options>("dealer")
+  with Shared = shared_state.new(Machine()) {
+    has_listened = listener.serve(
+      options.listen.host,
+      options.listen.port,
+      talk.options,
+      port => Console.line("listening on {options.listen.line_with_port(port)}"),
+      connection => talk.handle_connection(edit connection),
+      talk.send_goodbye,
+    )
+    if not has_listened { tasks.quit(1) }
+  }
+}

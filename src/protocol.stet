@@ -1,0 +1,28 @@
+// Parses a line into a command. README.md describes each one.
+import ./cards { Card }
+import ./refusal { Refusal }
+
+pub type Command = status | load(List<Card>)
+
+pub fn parse(line: [u8]) -> Command {
+  text = line.utf8() else fail Refusal.unknown_command
+  words = text.words().list()
+  verb = words.first() else fail Refusal.unknown_command
+  arguments = words[1..]
+  match verb.upper_ascii() {
+    "STATUS" => without_arguments(:status, arguments)
+    "LOAD" => :load(parse_cards(arguments))
+    else => fail Refusal.unknown_command
+  }
+}
+
+fn without_arguments(command: Command, arguments: [Str]) -> Command {
+  if not arguments.is_empty() { fail Refusal.bad_arguments }
+  command
+}
+
+// Reads a list of at least one card.
+fn parse_cards(words: [Str]) -> List<Card> {
+  if words.is_empty() { fail Refusal.bad_arguments }
+  cards.parse_list(words)
+}

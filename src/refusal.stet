@@ -1,0 +1,9 @@
+// Why a request can be refused. The reply gives the name, and then a sentence for a remote to show.
+pub table Refusal | sentence: Str {
+  unknown_command | "That isn't a command."
+  line_too_long   | "The line is too long."
+  server_full     | "The server has too many connections."
+  bad_arguments   | "The command needs different arguments."
+  bad_card        | "Write cards as AS, 10H, JK*4, PACK or CANASTA."
+  too_many_cards  | "The machine can't hold that many cards."
+}

@@ -1,0 +1,58 @@
+// Handles one connection: it reads each line, runs it, and sends one line in reply.
+import net
+import shared_state
+import server/listener
+import ./machine { Machine }
+import ./protocol { Command }
+import ./refusal { Refusal }
+import ./state { Shared }
+import ./status
+
+const max_line_size = 8_192  // This has room for a full hopper, written card by card.
+
+pub const options: listener.Options = listener.Options {
+  idle_timeout: 4h,  // A remote may lie untouched for a whole game.
+  request_read_timeout: 30s,
+  shutdown_timeout: 4s,
+  files_per_connection: 0,
+}
+
+pub fn handle_connection(edit connection: listener.Connection) {
+  loop {
+    connection.mark_idle()  // A shutdown doesn't wait for a connection that is between requests.
+    line = connection.read_line(max_line_size)
+    reply = run_command(protocol.parse(line)) catch refusal {
+      // The client may be speaking another protocol, so its later lines mustn't run as commands.
+      if refusal is :unknown_command { return connection.send(error_line(refusal)) }
+      connection.send(error_line(refusal))
+      continue
+    }
+
+    connection.send("OK {reply}\n")
+  }
+}
+
+fn error_line(refusal: Refusal) -> Text { "ERR {refusal.name} {refusal.sentence}\n" }
+
+fn run_command(command: Command) -> Text {
+  match command {
+    :status => shared_state.read(Shared, machine => status.line(machine))
+    :load(stack) => operate((edit machine) => machine.load(stack))
+  }
+}
+
+// Changes the machine, and returns its new status.
+fn operate(action: pure fn(edit Machine) fails Refusal) -> Text {
+  shared_state.change(Shared, (machine, _) => {
+    action(edit machine)
+    status.line(machine)
+  })
+}
+
+pub fn send_goodbye(socket: net.Conn, reason: listener.EndReason) {
+  match reason {
+    :full => _ = Net.write(socket, error_line(:server_full))
+    :too_long => _ = Net.write(socket, error_line(:line_too_long))
+    :draining | :idle | :stopped(_) | :closed | :aborted => {}
+  }
+}
