@@ -1,7 +1,7 @@
 // Playing cards, and how they're written. Two copies of a card can't be told apart.
 import ./refusal { Refusal }
 
-// The most cards in the hopper, or in any list. It's over nine canasta decks.
+// The most cards in the hopper or the deck. It's over nine canasta decks.
 pub const max_cards = 1_000
 
 pub table Rank | symbol: Str {
@@ -41,6 +41,31 @@ pub const pack: List<Card> =
   Suit.all.flat_map(suit => Rank.all.map(rank => Card.suited(rank, suit)))
 
 pub const canasta: List<Card> = pack + pack + List.filled(4, Card.joker)
+
+// Takes one copy of a card from `stack` for each copy in `unwanted`, as far as there are any.
+pub fn without(stack: [Card], unwanted: [Card]) -> List<Card> {
+  claim every card: Card {
+    result.count_of(card) == max(stack.count_of(card) - unwanted.count_of(card), 0)
+  }
+
+  var rest = copy stack
+  for done, next in unwanted {
+    invariant every card: Card {
+      rest.count_of(card) == max(stack.count_of(card) - unwanted[..done].count_of(card), 0)
+    }
+
+    if rest.find(next) is some(at) { _ = rest.remove(at) }
+  }
+
+  rest
+}
+
+// Whether `stack` has every one of `wanted`, counting duplicates.
+pub fn includes(stack: [Card], wanted: [Card]) -> Bool {
+  claim result == every card: Card { wanted.count_of(card) <= stack.count_of(card) }
+
+  without(wanted, stack).is_empty()
+}
 
 // Reads words such as `QS`, `JK*4`, `PACK*2` and `CANASTA`, in either case.
 pub fn parse_list(words: [Str]) -> List<Card> {

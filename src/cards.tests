@@ -3,6 +3,10 @@ fn parse(text: Str) -> List<Card> { parse_list(text.words().list()) }
 expect parse("as 10H jk*2") == [:suited(:ace, :spades), :suited(:ten, :hearts), :joker, :joker]
 expect parse("JK*1000").size == 1_000
 
+expect without(parse("AS KH AS JK"), parse("AS JK JK 2C")) == parse("KH AS")
+expect includes(parse("AS KH AS"), parse("AS AS"))
+expect not includes(parse("AS KH KH"), parse("AS AS"))
+
 test "a canasta deck has two of each card, and four jokers" {
   expect parse("CANASTA") == parse("PACK*2 JK*4")
   expect canasta.size == 108

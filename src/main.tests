@@ -24,10 +24,20 @@ fn refusal_of(request: Str) -> Text {
 
 test "remotes share one hopper, which can't be overfilled" {
   with_server(() => {
-    expect send("STATUS") == "OK idle hopper=0"
-    expect send("load canasta") == "OK idle hopper=108"
+    expect send("STATUS") == "OK idle hopper=0 deck=108"
+    expect send("load canasta") == "OK idle hopper=108 deck=108"
     expect refusal_of("LOAD JK*893") == "too_many_cards"
-    expect send_on("other", "LOAD JK*892") == "OK idle hopper=1000"
+    expect send_on("other", "LOAD JK*892") == "OK idle hopper=1000 deck=108"
+  })
+}
+
+test "a deck is declared, and cards are taken out all together or not at all" {
+  with_server(() => {
+    expect send("DECK PACK JK") == "OK idle hopper=0 deck=53"
+    expect send("LOAD AS AS KH") == "OK idle hopper=3 deck=53"
+    expect refusal_of("REMOVE AS KH KH") == "not_in_hopper"
+    expect send("REMOVE AS") == "OK idle hopper=2 deck=53"
+    expect send("UNLOAD") == "OK idle hopper=0 deck=53"
   })
 }
 
@@ -36,7 +46,7 @@ test "a mistyped argument changes nothing, and the connection stays open" {
     expect refusal_of("LOAD AS 1S") == "bad_card"
     expect refusal_of("LOAD") == "bad_arguments"
     expect refusal_of("STATUS now") == "bad_arguments"
-    expect send("STATUS") == "OK idle hopper=0"
+    expect send("STATUS") == "OK idle hopper=0 deck=108"
   })
 }
 
@@ -46,7 +56,7 @@ test "a line that isn't a command closes the connection, and the lines after it 
     expect reply.bytes() == "ERR unknown_command That isn't a command.\n"
     expect reply.is_closed()
     expect send_on("long", "LOAD{" AS".repeat(3_000)}") == "ERR line_too_long The line is too long."
-    expect send("STATUS") == "OK idle hopper=0"
+    expect send("STATUS") == "OK idle hopper=0 deck=108"
   })
 }
 

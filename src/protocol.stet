@@ -2,7 +2,7 @@
 import ./cards { Card }
 import ./refusal { Refusal }
 
-pub type Command = status | load(List<Card>)
+pub type Command = status | declare(List<Card>) | load(List<Card>) | remove(List<Card>) | unload
 
 pub fn parse(line: [u8]) -> Command {
   text = line.utf8() else fail Refusal.unknown_command
@@ -11,7 +11,10 @@ pub fn parse(line: [u8]) -> Command {
   arguments = words[1..]
   match verb.upper_ascii() {
     "STATUS" => without_arguments(:status, arguments)
+    "DECK" => :declare(parse_cards(arguments))
     "LOAD" => :load(parse_cards(arguments))
+    "REMOVE" => :remove(parse_cards(arguments))
+    "UNLOAD" => without_arguments(:unload, arguments)
     else => fail Refusal.unknown_command
   }
 }

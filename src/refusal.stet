@@ -6,4 +6,5 @@ pub table Refusal | sentence: Str {
   bad_arguments   | "The command needs different arguments."
   bad_card        | "Write cards as AS, 10H, JK*4, PACK or CANASTA."
   too_many_cards  | "The machine can't hold that many cards."
+  not_in_hopper   | "Those cards aren't all in the hopper."
 }

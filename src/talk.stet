@@ -37,7 +37,10 @@ fn error_line(refusal: Refusal) -> Text { "ERR {refusal.name} {refusal.sentence}
 fn run_command(command: Command) -> Text {
   match command {
     :status => shared_state.read(Shared, machine => status.line(machine))
+    :declare(deck) => operate((edit machine) => machine.declare(deck))
     :load(stack) => operate((edit machine) => machine.load(stack))
+    :remove(unwanted) => operate((edit machine) => machine.remove(unwanted))
+    :unload => operate((edit machine) => machine.unload())
   }
 }
 
