@@ -1,0 +1,51 @@
+// What a caller asks to have dealt, and the order of cards that gives it. An order has the first
+// hand, then the second and so on, and then the draw pile from the top down.
+import ./cards { Card, max_cards }
+import ./refusal { Refusal }
+
+pub type Count = Int where 1 <= it <= max_cards
+
+pub data Request {
+  hand_sizes: List<Count>,
+  named: List<Card>,  // how the order has to begin, with the rest left to chance
+}
+
+pub fn Request.shuffle(seats: Count, cards_each: Count) -> Request {
+  Request { hand_sizes: List.filled(seats, cards_each), named: [] }
+}
+
+// Whether the deck has enough cards for the hands, and every card that's named.
+pub spec fn Request.fits(self, deck: [Card]) -> Bool {
+  @hand_sizes.sum() <= deck.size
+    and every card: Card { @named.count_of(card) <= deck.count_of(card) }
+}
+
+pub fn Request.check_fits(self, deck: [Card]) {
+  claim succeeds == @fits(deck)
+
+  if not cards.includes(deck, @named) { fail Refusal.not_in_deck }
+  if @hand_sizes.sum() > deck.size { fail Refusal.deck_too_small }
+}
+
+// This isn't given the loaded stack, so the way that was arranged can't affect the deal.
+pub fn Request.choose_order(self, deck: [Card]) -> List<Card> {
+  proved require @fits(deck)
+  claim is_permutation(result, deck)
+  claim @named.is_prefix_of(result)
+
+  var rest = cards.without(deck, @named)
+  shuffle(edit rest)
+  @named + rest
+}
+
+// This is Fisher-Yates on the system's random numbers. A seeded generator can't reach every order
+// of a deck, and a player could work out its seed from their own hand.
+fn shuffle(edit stack: List<Card>) {
+  claim is_permutation(stack, old stack)
+
+  for last in reverse 0..stack.size {
+    invariant is_permutation(stack, old stack)
+
+    stack.swap(last, Random.below(last + 1))
+  }
+}
