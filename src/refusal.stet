@@ -9,4 +9,7 @@ pub table Refusal | sentence: Str {
   not_in_hopper   | "Those cards aren't all in the hopper."
   not_in_deck | "The deck doesn't have all of those cards."
   deck_too_small | "The deck is too small for those hands."
+  no_such_seat | "No hand was dealt to that seat."
+  hand_taken | "Someone else has taken that hand."
+  pile_empty | "The draw pile is empty."
 }

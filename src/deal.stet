@@ -1,0 +1,92 @@
+// The hands and the draw pile, once they've been released.
+//
+// A caller picks up cards with a key that it makes up. The same key shows the same cards again, so
+// a lost reply or a button that's pressed twice does no harm, and no other key ever shows them.
+import ./cards { Card }
+import ./refusal { Refusal }
+import ./request { Count }
+
+// It's long enough that two remotes won't choose the same one by counting from 1.
+pub type PickupKey = Text where 8 <= it.size <= 64
+
+// Seats are numbered from 0 here.
+pub type Deal {
+  pub readonly hand_sizes: List<Count>,
+  order: List<Card>,
+  hand_keys: List<PickupKey?>,      // the key that took each hand
+  draw_keys: List<PickupKey> = [],  // the key that drew each card, from the top of the pile down
+}
+  claim @hand_keys.size == @hand_sizes.size
+  claim @hand_sizes.sum() + @draw_keys.size <= @order.size
+
+  // The cards don't change during play, and whatever has been picked up stays with its key.
+  claim every method {
+    @order == old @order
+      and @hand_sizes == old @hand_sizes
+      and (old @draw_keys).is_prefix_of(@draw_keys)
+      and every seat, key in old @hand_keys { key is none or @hand_keys[seat] == key }
+  }
+
+// All the cards, as they were dealt.
+pub spec fn Deal.dealt(self) -> [Card] { @order }
+
+pub fn Deal.new(order: [Card], hand_sizes: [Count]) -> Deal {
+  proved require hand_sizes.sum() <= order.size
+  claim result.dealt() == order and result.hand_sizes == hand_sizes
+
+  Deal {
+    hand_sizes: copy hand_sizes,
+    order: copy order,
+    hand_keys: List<PickupKey?>.filled(hand_sizes.size, none),
+  }
+}
+
+pub fn Deal.take_hand(edit self, seat: Size, key: PickupKey) -> List<Card> {
+  // A hand goes to the first key that asks for it, and to no other.
+  claim succeeds
+    == (seat < @hand_sizes.size
+      and ((old @hand_keys)[seat] is none or (old @hand_keys)[seat] == key))
+  claim if succeeds {
+    @hand_keys[seat] == key
+      and result == @dealt()[@hand_sizes[..seat].sum()..@hand_sizes[..seat + 1].sum()]
+  }
+
+  if seat >= @hand_sizes.size { fail Refusal.no_such_seat }
+  if @hand_keys[seat] is some(holder) and holder != key { fail Refusal.hand_taken }
+  @hand_keys[seat] = key
+  start = @hand_sizes[..seat].sum()
+  copy @order[start..start + @hand_sizes[seat]]
+}
+
+pub fn Deal.draw(edit self, key: PickupKey) -> Card {
+  // A new key takes the top card, if there is one, and a key only ever shows the card that it took.
+  claim succeeds == ((old @draw_keys).has(key) or old @pile_size() > 0)
+  claim @draw_keys
+    == if succeeds and not (old @draw_keys).has(key) {
+      old @draw_keys + [key]
+    } else {
+      old @draw_keys
+    }
+
+  claim if succeeds {
+    @draw_keys.find(key) is some(depth) and result == @dealt()[@hand_sizes.sum() + depth]
+  }
+
+  top = @hand_sizes.sum()
+  if @draw_keys.find(key) is some(depth) { return @order[top + depth] }
+  if @pile_size() == 0 { fail Refusal.pile_empty }
+  @draw_keys.push(key)
+  @order[top + @draw_keys.size - 1]
+}
+
+pub fn Deal.pile_size(self) -> Size { @order.size - @hand_sizes.sum() - @draw_keys.size }
+
+// Whether each hand has been picked up.
+pub fn Deal.taken(self) -> List<Bool> { @hand_keys.map(key => key is not none) }
+
+// Returns every card, when play is over.
+pub fn Deal.gather(self) -> List<Card> {
+  claim result == @dealt()
+
+  @order
+}

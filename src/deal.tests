@@ -1,0 +1,23 @@
+fn parse(text: Str) -> List<Card> { cards.parse_list(text.words().list()) }
+
+fn small_deal() -> Deal { Deal(parse("AS 2S 3S 4S 5S 6S 7S"), [2, 3]) }
+
+test "a hand belongs to the key that took it" {
+  var deal = small_deal()
+  expect deal.take_hand(1, "mabel-key") == parse("3S 4S 5S")
+  expect deal.taken() == [false, true]
+  expect deal.take_hand(1, "mabel-key") == parse("3S 4S 5S")
+  expect deal.take_hand(1, "walter-key") fails :hand_taken
+  expect deal.take_hand(0, "walter-key") == parse("AS 2S")
+  expect deal.take_hand(2, "walter-key") fails :no_such_seat
+}
+
+test "each new key draws the next card, and an old one shows its own again" {
+  var deal = small_deal()
+  expect deal.draw("first-key").code() == "6S"
+  expect deal.draw("first-key").code() == "6S"
+  expect deal.pile_size() == 1
+  expect deal.draw("second-key").code() == "7S"
+  expect deal.draw("third-key") fails :pile_empty
+  expect deal.draw("first-key").code() == "6S"
+}
