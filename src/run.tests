@@ -1,0 +1,44 @@
+fn parse(text: Str) -> List<Card> { cards.parse_list(text.words().list()) }
+
+fn outcome_of(stack: Str, deck: Str, request: Request = Request.shuffle(1, 1)) -> Outcome {
+  var run = Run(parse(stack), parse(deck), request, 2)
+  loop {
+    outcome = run.feed()
+    if outcome is not :unfinished { return outcome }
+  }
+}
+
+fn mismatch(missing: Str, extra: Str) -> Outcome {
+  :mismatch(Mismatch { missing: parse(missing), extra: parse(extra) })
+}
+
+expect outcome_of("AS KH", "AS KH JK") == mismatch("JK", "")
+expect outcome_of("AS JK KH JK", "AS KH") == mismatch("", "JK JK")
+expect outcome_of("", "AS AS") == mismatch("AS AS", "")
+
+// These have the same size and the same kinds of card, and only the duplicates differ.
+expect outcome_of("AS AS KH", "AS KH KH") == mismatch("KH", "AS")
+
+test "the named cards come out in order" {
+  request = Request { hand_sizes: [1, 2], named: parse("KH JK AS AS") }
+  outcome = outcome_of(each("AS AS KH JK", "JK AS KH AS", "KH JK AS AS"), "AS*2 KH JK", request)
+  expect outcome is :dealt(deal) and deal.gather() == request.named
+}
+
+test "progress counts every card of every pass" {
+  var run = Run(cards.canasta, cards.canasta, Request.shuffle(4, 11), 4)
+  for pass in 1..=6 {
+    activity: Activity = if pass == 1 {
+      :reading
+    } else if pass == 6 {
+      :delivering
+    } else {
+      :sorting
+    }
+
+    for fed in 0..108 {
+      expect run.progress() == Progress { activity, pass, passes: 6, fed, of: 108 }
+      expect (run.feed() is :dealt(_)) == (pass == 6 and fed == 107)
+    }
+  }
+}
