@@ -1,4 +1,4 @@
-// dealer --listen HOST:PORT
+// dealer --listen HOST:PORT [--pockets N] [--card-time DURATION]
 //
 // Simulates a card dealing machine, for its remotes to call over TCP. README.md has the protocol.
 import cli
@@ -7,18 +7,21 @@ import shared_state
 import tasks
 import server/listener
 import ./machine { Machine }
+import ./sorter { PocketCount }
 import ./state { Shared }
 import ./talk
 
 // Simulates a card dealing machine.
 data Options is cli.Cli {
-  listen: net.Address,  // where remotes connect
+  listen: net.Address,         // where remotes connect
+  pockets: PocketCount = 4,    // how many sorting pockets it has
+  card_time: Duration = 20ms,  // how long it takes to move one card
 }
 
 // The exit code is 2 for a bad option, and 1 for any other failure.
 fn main() {
   options = cli.read<Options>("dealer")
-  with Shared = shared_state.new(Machine()) {
+  with Shared = shared_state.new(Machine(options.pockets)) {
     has_listened = listener.serve(
       options.listen.host,
       options.listen.port,
@@ -26,6 +29,7 @@ fn main() {
       port => Console.line("listening on {options.listen.line_with_port(port)}"),
       connection => talk.handle_connection(edit connection),
       talk.send_goodbye,
+      background: () => state.run_motor(options.card_time),
     )
     if not has_listened { tasks.quit(1) }
   }

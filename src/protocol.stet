@@ -1,8 +1,17 @@
 // Parses a line into a command. README.md describes each one.
 import ./cards { Card }
 import ./refusal { Refusal }
+import ./request { Count, Request }
 
-pub type Command = status | declare(List<Card>) | load(List<Card>) | remove(List<Card>) | unload
+pub type Command =
+  | status
+  | declare(List<Card>)
+  | load(List<Card>)
+  | remove(List<Card>)
+  | unload
+  | deal(Request)
+  | wait
+  | stop
 
 pub fn parse(line: [u8]) -> Command {
   text = line.utf8() else fail Refusal.unknown_command
@@ -15,6 +24,12 @@ pub fn parse(line: [u8]) -> Command {
     "LOAD" => :load(parse_cards(arguments))
     "REMOVE" => :remove(parse_cards(arguments))
     "UNLOAD" => without_arguments(:unload, arguments)
+    "SHUFFLE" => {
+      [seats, cards_each] = arguments else fail Refusal.bad_arguments
+      :deal(Request.shuffle(parse_count(seats), parse_count(cards_each)))
+    }
+    "WAIT" => without_arguments(:wait, arguments)
+    "STOP" => without_arguments(:stop, arguments)
     else => fail Refusal.unknown_command
   }
 }
@@ -28,4 +43,9 @@ fn without_arguments(command: Command, arguments: [Str]) -> Command {
 fn parse_cards(words: [Str]) -> List<Card> {
   if words.is_empty() { fail Refusal.bad_arguments }
   cards.parse_list(words)
+}
+
+fn parse_count(word: Str) -> Count {
+  number = word.parse_digits(10) else fail Refusal.bad_arguments
+  Count.of(number) else fail Refusal.bad_arguments
 }

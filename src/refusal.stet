@@ -7,9 +7,12 @@ pub table Refusal | sentence: Str {
   bad_card        | "Write cards as AS, 10H, JK*4, PACK or CANASTA."
   too_many_cards  | "The machine can't hold that many cards."
   not_in_hopper   | "Those cards aren't all in the hopper."
-  not_in_deck | "The deck doesn't have all of those cards."
-  deck_too_small | "The deck is too small for those hands."
-  no_such_seat | "No hand was dealt to that seat."
-  hand_taken | "Someone else has taken that hand."
-  pile_empty | "The draw pile is empty."
+  not_in_deck     | "The deck doesn't have all of those cards."
+  deck_too_small  | "The deck is too small for those hands."
+  no_such_seat    | "No hand was dealt to that seat."
+  hand_taken      | "Someone else has taken that hand."
+  pile_empty      | "The draw pile is empty."
+  busy            | "The machine is dealing."
+  in_play         | "A game is being played."
+  not_dealing     | "The machine isn't dealing."
 }

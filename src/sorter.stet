@@ -153,7 +153,7 @@ pub fn Sorter.waiting(self) -> Size { @hopper.size }
 pub fn Sorter.gather(self) -> List<Card> {
   claim is_permutation(result, @order)
 
-  items = @pockets.flat_map(pocket => pocket) + @hopper
+  items = @pockets.flat_map(pocket => pocket) + copy @hopper
   proof permutation_map(items, numbered(@order), item => item.card)
   prove numbered(@order).map(item => item.card) == @order
   items.map(item => item.card)

@@ -1,6 +1,49 @@
 // The status line, which is the reply to most commands.
+import ./cards { Card }
 import ./machine { Machine }
+import ./run { Progress }
 
 pub fn line(machine: Machine) -> Text {
-  "idle hopper={machine.hopper.size} deck={machine.deck.size}"
+  match machine.phase {
+    :idle(hopper) => "idle hopper={hopper.size} deck={machine.deck.size}"
+    :mismatch(hopper, report) => {
+      differences = "missing={tally(report.missing)} extra={tally(report.extra)}"
+      "mismatch hopper={hopper.size} deck={machine.deck.size} {differences}"
+    }
+    :running(run) => progress_line(run.progress())
+    :playing(deal) => playing_line(deal.hand_sizes, deal.taken(), deal.pile_size())
+  }
+}
+
+// This leaves out how full each pocket is, which would show where each card is going.
+fn progress_line(progress: Progress) -> Text {
+  Progress { activity, pass, passes, fed, of } = progress
+  "{activity.name} pass={pass}/{passes} fed={fed}/{of}"
+}
+
+fn playing_line(hand_sizes: [Int], taken: [Bool], pile_size: Size) -> Text {
+  var waiting = List<Text>()
+  for seat, is_taken in taken {
+    if not is_taken { waiting.push("{seat + 1}") }
+  }
+
+  sizes = hand_sizes.map(size => "{size}")
+  "playing hands={with_commas(sizes)} waiting={with_commas(waiting)} pile={pile_size}"
+}
+
+// Lists cards as in `2C,QS*2`. They're in a fixed order, which says nothing about the stack's.
+fn tally(list: [Card]) -> Text {
+  var items = List<Text>()
+  for card in cards.pack + [Card.joker] {
+    copies = list.count(other => other == card)
+    if copies > 0 {
+      items.push(if copies == 1 { card.code() } else { "{card.code()}*{copies}" })
+    }
+  }
+
+  with_commas(items)
+}
+
+fn with_commas(items: [Text]) -> Text {
+  if items.is_empty() { "-" } else { items.join(",") }
 }

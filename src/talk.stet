@@ -9,6 +9,7 @@ import ./state { Shared }
 import ./status
 
 const max_line_size = 8_192  // This has room for a full hopper, written card by card.
+const max_wait_seconds = 60
 
 pub const options: listener.Options = listener.Options {
   idle_timeout: 4h,  // A remote may lie untouched for a whole game.
@@ -21,7 +22,7 @@ pub fn handle_connection(edit connection: listener.Connection) {
   loop {
     connection.mark_idle()  // A shutdown doesn't wait for a connection that is between requests.
     line = connection.read_line(max_line_size)
-    reply = run_command(protocol.parse(line)) catch refusal {
+    reply = run_command(edit connection, protocol.parse(line)) catch Refusal(refusal) {
       // The client may be speaking another protocol, so its later lines mustn't run as commands.
       if refusal is :unknown_command { return connection.send(error_line(refusal)) }
       connection.send(error_line(refusal))
@@ -34,19 +35,36 @@ pub fn handle_connection(edit connection: listener.Connection) {
 
 fn error_line(refusal: Refusal) -> Text { "ERR {refusal.name} {refusal.sentence}\n" }
 
-fn run_command(command: Command) -> Text {
+fn run_command(edit connection: listener.Connection, command: Command) -> Text {
   match command {
-    :status => shared_state.read(Shared, machine => status.line(machine))
+    :status => current_status()
     :declare(deck) => operate((edit machine) => machine.declare(deck))
     :load(stack) => operate((edit machine) => machine.load(stack))
     :remove(unwanted) => operate((edit machine) => machine.remove(unwanted))
     :unload => operate((edit machine) => machine.unload())
+    :deal(request) => operate((edit machine) => machine.start(request))
+    :wait => {
+      wait_while_running(edit connection)
+      current_status()
+    }
+    :stop => operate((edit machine) => machine.stop())
+  }
+}
+
+fn current_status() -> Text { shared_state.read(Shared, machine => status.line(machine)) }
+
+// Waits a second at a time, so as to notice a shutdown.
+fn wait_while_running(edit connection: listener.Connection) {
+  connection.flush()
+  for _ in 0..max_wait_seconds {
+    outcome = connection.wait_for(state.started_or_stopped, 1s, () => not state.is_running())
+    if outcome is :condition_met or listener.is_draining() { return }
   }
 }
 
 // Changes the machine, and returns its new status.
 fn operate(action: pure fn(edit Machine) fails Refusal) -> Text {
-  shared_state.change(Shared, (machine, _) => {
+  state.change((edit machine) => {
     action(edit machine)
     status.line(machine)
   })
