@@ -30,6 +30,12 @@ pub type Deal {
 // All the cards, as they were dealt.
 pub spec fn Deal.dealt(self) -> [Card] { @order }
 
+pub spec fn Deal.hand(self, seat: Int) -> [Card] {
+  require 0 <= seat < @hand_sizes.size
+
+  @order[@hand_sizes[..seat].sum()..@hand_sizes[..seat + 1].sum()]
+}
+
 pub fn Deal.new(order: [Card], hand_sizes: [Count]) -> Deal {
   proved require hand_sizes.sum() <= order.size
   claim result.dealt() == order and result.hand_sizes == hand_sizes
@@ -46,10 +52,7 @@ pub fn Deal.take_hand(edit self, seat: Size, key: PickupKey) -> List<Card> {
   claim succeeds
     == (seat < @hand_sizes.size
       and ((old @hand_keys)[seat] is none or (old @hand_keys)[seat] == key))
-  claim if succeeds {
-    @hand_keys[seat] == key
-      and result == @dealt()[@hand_sizes[..seat].sum()..@hand_sizes[..seat + 1].sum()]
-  }
+  claim if succeeds { @hand_keys[seat] == key and result == @hand(seat) }
 
   if seat >= @hand_sizes.size { fail Refusal.no_such_seat }
   if @hand_keys[seat] is some(holder) and holder != key { fail Refusal.hand_taken }
@@ -88,5 +91,5 @@ pub fn Deal.taken(self) -> List<Bool> { @hand_keys.map(key => key is not none) }
 pub fn Deal.gather(self) -> List<Card> {
   claim result == @dealt()
 
-  @order
+  copy @order
 }

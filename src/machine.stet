@@ -1,6 +1,6 @@
 // The dealing machine, and what it allows when. Nothing here waits.
 import ./cards { Card, max_cards }
-import ./deal { Deal }
+import ./deal { Deal, PickupKey }
 import ./refusal { Refusal }
 import ./request { Request }
 import ./run { Mismatch, Run }
@@ -113,4 +113,26 @@ pub fn Machine.tick(edit self) {
 pub fn Machine.stop(edit self) {
   :running(run) = @phase else fail Refusal.not_dealing
   @phase = :idle(run.gather())
+}
+
+// ## During play
+
+pub fn Machine.take_hand(edit self, seat: Size, key: PickupKey) -> List<Card> {
+  claim if succeeds {
+    old @phase is :playing(deal) and seat < deal.hand_sizes.size and result == deal.hand(seat)
+  }
+
+  if edit @phase is :playing(deal) { deal.take_hand(seat, key) } else { fail Refusal.not_in_play }
+}
+
+pub fn Machine.draw(edit self, key: PickupKey) -> Card {
+  claim if succeeds { old @phase is :playing(_) }
+
+  if edit @phase is :playing(deal) { deal.draw(key) } else { fail Refusal.not_in_play }
+}
+
+// The players put all of the cards back in the hopper.
+pub fn Machine.end_play(edit self) {
+  :playing(deal) = @phase else fail Refusal.not_in_play
+  @phase = :idle(deal.gather())
 }

@@ -1,6 +1,7 @@
 // These tests run the real main on a simulated network and clock.
 import tasks
 import server/scenarios { checkpoint, send_sigterm, wait, write_bytes }
+import ./cards
 
 with scenarios
 
@@ -20,6 +21,26 @@ fn refusal_of(request: Str) -> Text {
   reply = send(request)
   ["ERR", name, ..] = reply.words().list() else return reply
   name
+}
+
+// Sends a TAKE or a DRAW, and returns the cards.
+fn pick_up(request: Str) -> List<Text> {
+  reply = send(request).strip_prefix("OK cards ") else panic("{request} gave no cards")
+  reply.words().map(word => copy word)
+}
+
+// Takes every hand and draws the whole pile.
+fn pick_up_all(seats: Int, pile_size: Int) -> List<Text> {
+  var all = List<Text>()
+  for seat in 1..=seats { all.append(pick_up("TAKE {seat} seat-key-{seat}")) }
+  for depth in 0..pile_size { all.append(pick_up("DRAW draw-key-{depth}")) }
+  all
+}
+
+fn deal_canasta() {
+  _ = send("LOAD CANASTA")
+  _ = send("SHUFFLE 4 11")
+  expect send("WAIT") == "OK playing hands=11,11,11,11 waiting=1,2,3,4 pile=64"
 }
 
 test "remotes share one hopper, which can't be overfilled" {
@@ -121,6 +142,73 @@ test "when two remotes ask for a deal at once, only one starts" {
     replies =
       simulate(only: [], () => tasks.map(["ann", "bob"], name => send_on(name, "SHUFFLE 4 11")))
     expect replies.sorted() == ["ERR busy The machine is dealing.", "OK reading pass=1/6 fed=0/108"]
+  })
+}
+
+test "a game gives out the whole deck, and the next one is shuffled afresh" {
+  with_server(() => {
+    deal_canasta()
+    first = pick_up_all(4, 64)
+    expect first.sorted() == cards.canasta.map(card => card.code()).sorted()
+    expect send("STATUS") == "OK playing hands=11,11,11,11 waiting=- pile=0"
+    expect refusal_of("DRAW one-too-many") == "pile_empty"
+
+    expect send("END") == "OK idle hopper=108 deck=108"
+    _ = send("SHUFFLE 4 11")
+    _ = send("WAIT")
+    expect pick_up_all(4, 64) != first
+  })
+}
+
+test "nothing can be picked up before the deal is complete, or after a mismatch" {
+  with_server(() => {
+    for step in ["LOAD CANASTA AS", "SHUFFLE 4 11", "WAIT", "REMOVE AS", "SHUFFLE 4 11"] {
+      _ = send(step)
+      for request in ["TAKE 1 mabel-key", "DRAW mabel-key", "END"] {
+        expect refusal_of(request) == "not_in_play"
+      }
+    }
+
+    wait(11s)
+    expect send("STATUS").starts_with("OK delivering pass=6/6 ")
+    expect refusal_of("TAKE 1 mabel-key") == "not_in_play"
+  })
+}
+
+test "during play, the cards can't be changed, dealt again or probed for" {
+  with_server(() => {
+    deal_canasta()
+    for request in ["LOAD AS", "REMOVE AS*3", "UNLOAD", "DECK PACK", "SHUFFLE 2 15"] {
+      expect refusal_of(request) == "in_play"
+    }
+
+    expect refusal_of("TAKE 5 mabel-key") == "no_such_seat"
+    expect refusal_of("TAKE 1 short") == "bad_key"
+  })
+}
+
+test "a remote that reconnects sees its own cards again" {
+  with_server(() => {
+    deal_canasta()
+    hand = pick_up("TAKE 2 mabel-key")
+    card = pick_up("DRAW mabel-draw-1")
+    scenarios.close("remote")
+    expect pick_up("TAKE 2 mabel-key") == hand
+    expect pick_up("DRAW mabel-draw-1") == card
+    expect send("STATUS") == "OK playing hands=11,11,11,11 waiting=1,3,4 pile=63"
+  })
+}
+
+test "when two remotes reach for the same cards, only one gets them" {
+  with_server(() => {
+    for request in ["DECK AS*2", "LOAD AS*2", "SHUFFLE 1 1", "WAIT"] { _ = send(request) }
+    simulate(only: [], () => {
+      names = ["mabel-key", "walter-key"]
+      hands = tasks.map(names, name => send_on(name, "TAKE 1 {name}"))
+      expect hands.sorted() == ["ERR hand_taken Someone else has taken that hand.", "OK cards AS"]
+      draws = tasks.map(names, name => send_on(name, "DRAW {name}"))
+      expect draws.sorted() == ["ERR pile_empty The draw pile is empty.", "OK cards AS"]
+    })
   })
 }
 

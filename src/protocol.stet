@@ -1,5 +1,6 @@
 // Parses a line into a command. README.md describes each one.
 import ./cards { Card }
+import ./deal { PickupKey }
 import ./refusal { Refusal }
 import ./request { Count, Request }
 
@@ -12,6 +13,9 @@ pub type Command =
   | deal(Request)
   | wait
   | stop
+  | take_hand(seat: Size, key: PickupKey)
+  | draw(PickupKey)
+  | end_play
 
 pub fn parse(line: [u8]) -> Command {
   text = line.utf8() else fail Refusal.unknown_command
@@ -30,6 +34,15 @@ pub fn parse(line: [u8]) -> Command {
     }
     "WAIT" => without_arguments(:wait, arguments)
     "STOP" => without_arguments(:stop, arguments)
+    "TAKE" => {
+      [seat, key] = arguments else fail Refusal.bad_arguments
+      :take_hand(parse_count(seat) - 1, parse_key(key))  // The protocol numbers seats from 1.
+    }
+    "DRAW" => {
+      [key] = arguments else fail Refusal.bad_arguments
+      :draw(parse_key(key))
+    }
+    "END" => without_arguments(:end_play, arguments)
     else => fail Refusal.unknown_command
   }
 }
@@ -49,3 +62,5 @@ fn parse_count(word: Str) -> Count {
   number = word.parse_digits(10) else fail Refusal.bad_arguments
   Count.of(number) else fail Refusal.bad_arguments
 }
+
+fn parse_key(word: Str) -> PickupKey { PickupKey.of(word) else fail Refusal.bad_key }

@@ -15,4 +15,6 @@ pub table Refusal | sentence: Str {
   busy            | "The machine is dealing."
   in_play         | "A game is being played."
   not_dealing     | "The machine isn't dealing."
+  not_in_play     | "No cards have been dealt."
+  bad_key         | "A key has to be 8 to 64 bytes long."
 }

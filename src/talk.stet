@@ -2,6 +2,7 @@
 import net
 import shared_state
 import server/listener
+import ./cards { Card }
 import ./machine { Machine }
 import ./protocol { Command }
 import ./refusal { Refusal }
@@ -48,8 +49,14 @@ fn run_command(edit connection: listener.Connection, command: Command) -> Text {
       current_status()
     }
     :stop => operate((edit machine) => machine.stop())
+    :take_hand(seat, key) =>
+      cards_line(state.change((edit machine) => machine.take_hand(seat, key)))
+    :draw(key) => cards_line([state.change((edit machine) => machine.draw(key))])
+    :end_play => operate((edit machine) => machine.end_play())
   }
 }
+
+fn cards_line(list: [Card]) -> Text { "cards {list.map(card => card.code()).join(" ")}" }
 
 fn current_status() -> Text { shared_state.read(Shared, machine => status.line(machine)) }
 
