@@ -33,7 +33,7 @@ pub spec fn Deal.dealt(self) -> [Card] { @order }
 pub spec fn Deal.hand(self, seat: Int) -> [Card] {
   require 0 <= seat < @hand_sizes.size
 
-  @order[@hand_sizes[..seat].sum()..@hand_sizes[..seat + 1].sum()]
+  request.hand_in(@order, @hand_sizes, seat)
 }
 
 pub fn Deal.new(order: [Card], hand_sizes: [Count]) -> Deal {

@@ -212,6 +212,38 @@ test "when two remotes reach for the same cards, only one gets them" {
   })
 }
 
+test "a teaching deal comes out as it was written, however the cards were loaded" {
+  with_server(() => {
+    _ = send("LOAD {each("CANASTA", "JK*2 PACK JK PACK JK")}")
+    _ = send("TEACH KH KH JK 3D / 2C as*2 / KS pile 3D JK")
+    expect send("WAIT") == "OK playing hands=4,3,1 waiting=1,2,3 pile=100"
+    expect send("TAKE 1 seat-key-1") == "OK cards KH KH JK 3D"
+    expect send("TAKE 2 seat-key-2") == "OK cards 2C AS AS"
+    expect send("TAKE 3 seat-key-3") == "OK cards KS"
+    expect send("DRAW draw-key-0") == "OK cards 3D"
+    expect send("DRAW draw-key-1") == "OK cards JK"
+    expect pick_up_all(3, 100).sorted() == cards.canasta.map(card => card.code()).sorted()
+  })
+}
+
+test "a teaching deal waits for the whole deck, even if its own cards are there" {
+  with_server(() => {
+    for request in ["LOAD CANASTA", "REMOVE 9D", "TEACH AS / KH"] { _ = send(request) }
+    expect send("WAIT") == "OK mismatch hopper=107 deck=108 missing=9D extra=-"
+  })
+}
+
+test "a teaching deal that can't be dealt is refused at once" {
+  with_server(() => {
+    expect refusal_of("TEACH AS / AS PILE AS") == "not_in_deck"
+    expect refusal_of("TEACH JK*600 / JK*600") == "too_many_cards"
+    expect refusal_of("TEACH AS PILE KH / 2C") == "bad_card"
+    for arguments in ["", "/", "AS /", "/ AS", "AS / / KH", "PILE AS", "AS PILE"] {
+      expect refusal_of("TEACH {arguments}") == "bad_arguments"
+    }
+  })
+}
+
 test "a shutdown answers a remote that's waiting, and doesn't wait for the deal" {
   with_server(() => {
     _ = send("LOAD CANASTA")

@@ -1,8 +1,8 @@
 // Parses a line into a command. README.md describes each one.
-import ./cards { Card }
+import ./cards { Card, max_cards }
 import ./deal { PickupKey }
 import ./refusal { Refusal }
-import ./request { Count, Request }
+import ./request { Count, Hand, Request }
 
 pub type Command =
   | status
@@ -32,6 +32,7 @@ pub fn parse(line: [u8]) -> Command {
       [seats, cards_each] = arguments else fail Refusal.bad_arguments
       :deal(Request.shuffle(parse_count(seats), parse_count(cards_each)))
     }
+    "TEACH" => :deal(parse_teaching(arguments))
     "WAIT" => without_arguments(:wait, arguments)
     "STOP" => without_arguments(:stop, arguments)
     "TAKE" => {
@@ -56,6 +57,21 @@ fn without_arguments(command: Command, arguments: [Str]) -> Command {
 fn parse_cards(words: [Str]) -> List<Card> {
   if words.is_empty() { fail Refusal.bad_arguments }
   cards.parse_list(words)
+}
+
+// Reads hands with `/` between them, and then optionally `PILE` and the top of the draw pile.
+fn parse_teaching(words: [Str]) -> Request {
+  pile_at = words.find_where(word => word.equals_no_case_ascii("PILE")) else words.size
+  pile_top = if pile_at < words.size { parse_cards(words[pile_at + 1..]) } else { List<Card>() }
+  var hands = List<Hand>(), total = pile_top.size
+  for hand_words in words[..pile_at].split_where(word => word == "/") {
+    hand = parse_cards(hand_words)
+    total += hand.size
+    if total > max_cards { fail Refusal.too_many_cards }
+    hands.push(hand)
+  }
+
+  Request.teaching(hands, pile_top)
 }
 
 fn parse_count(word: Str) -> Count {

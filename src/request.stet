@@ -14,6 +14,33 @@ pub fn Request.shuffle(seats: Count, cards_each: Count) -> Request {
   Request { hand_sizes: List.filled(seats, cards_each), named: [] }
 }
 
+pub type Hand = List<Card> where 1 <= it.size <= max_cards
+
+// Asks for exactly these hands, and for a draw pile that begins with `pile_top`.
+pub fn Request.teaching(hands: [Hand], pile_top: [Card]) -> Request {
+  claim result.hand_sizes.size == hands.size
+  claim every seat, hand in hands { hand_in(result.named, result.hand_sizes, seat) == hand }
+  claim result.named[result.hand_sizes.sum()..] == pile_top
+
+  var hand_sizes = List<Count>(), named = List<Card>()
+  for done, next in hands {
+    invariant hand_sizes.size == done and hand_sizes.sum() == named.size
+    invariant every seat in 0..done { hand_in(named, hand_sizes, seat) == hands[seat] }
+
+    hand_sizes.push(next.size)
+    named.extend(next)
+  }
+
+  Request { hand_sizes, named: named + pile_top }
+}
+
+// The part of an order that goes to one seat.
+pub spec fn hand_in(order: [Card], hand_sizes: [Count], seat: Int) -> [Card] {
+  require 0 <= seat < hand_sizes.size and hand_sizes.sum() <= order.size
+
+  order[hand_sizes[..seat].sum()..hand_sizes[..seat + 1].sum()]
+}
+
 // Whether the deck has enough cards for the hands, and every card that's named.
 pub spec fn Request.fits(self, deck: [Card]) -> Bool {
   @hand_sizes.sum() <= deck.size
