@@ -11,27 +11,38 @@ pub type Phase =
   | idle(hopper: List<Card>)
   | mismatch(hopper: List<Card>, report: Mismatch)
   | running(Run)
+  | jammed(run: Run, stuck: Card)
   | playing(Deal)
+
+// The machine frees a soft jam by backing the card out. A hard one needs a person.
+pub type JamKind = soft | hard
+
+// A jam that the simulator has been told to cause, once that many more cards have moved.
+pub data PlannedJam { kind: JamKind, after: Size }
 
 pub type Machine {
   pocket_count: PocketCount,
   pub readonly deck: List<Card> = cards.canasta,  // the cards that there should be
   pub readonly phase: Phase = :idle([]),
+  pub readonly retries: Size = 0,  // the soft jams in this deal
+  planned_jam: PlannedJam? = none,
 }
   // **Release.** Whenever hands are out, they and the pile are exactly the declared deck.
   claim if @phase is :playing(deal) { is_permutation(deal.dealt(), @deck) }
 
   // **No card is lost or doubled.** The cards change only when a person adds or removes some.
-  claim every method except [load, remove, unload] { is_permutation(@held(), (old self).held()) }
+  claim every method except [load, remove, unload, clear_jam_and_lose_card] {
+    is_permutation(@held(), (old self).held())
+  }
 
   claim not @deck.is_empty()
-  claim if @phase is :running(run) { run.deck == @deck }
+  claim if @phase is :running(run) | :jammed(run, _) { run.deck == @deck }
 
 // The cards that are in the machine or on the table, in some order.
 pub spec fn Machine.held(self) -> [Card] {
   match @phase {
     :idle(hopper) | :mismatch(hopper, _) => hopper
-    :running(run) => run.held()
+    :running(run) | :jammed(run, _) => run.held()
     :playing(deal) => deal.dealt()
   }
 }
@@ -47,6 +58,7 @@ fn Machine.hopper(self) -> List<Card> {
   match @phase {
     :idle(hopper) | :mismatch(hopper, _) => hopper
     :running(_) => fail Refusal.busy
+    :jammed(_, _) => fail Refusal.jammed
     :playing(_) => fail Refusal.in_play
   }
 }
@@ -85,6 +97,7 @@ pub fn Machine.start(edit self, request: Request) {
   hopper = @hopper()
   request.check_fits(@deck)
   @phase = :running(Run(hopper, @deck, request, @pocket_count))
+  @retries = 0
 }
 
 // Moves one card, if the machine is running.
@@ -92,7 +105,7 @@ pub fn Machine.tick(edit self) {
   // **Order.** A run keeps its request to the end, and then deals what was asked for.
   claim if old @phase is :running(before) {
     match @phase {
-      :running(run) => run.request == before.request
+      :running(run) | :jammed(run, _) => run.request == before.request
       :playing(deal) => before.request.named.is_prefix_of(deal.dealt())
         and deal.hand_sizes == before.request.hand_sizes
       :mismatch(_, _) => not is_permutation(before.held(), @deck)
@@ -101,6 +114,15 @@ pub fn Machine.tick(edit self) {
   }
 
   if edit @phase is :running(run) {
+    if run.next_card() is some(card) and count_down(edit @planned_jam) is some(kind) {
+      match kind {
+        :soft => @retries += 1
+        :hard => @phase = :jammed(run, card)
+      }
+
+      return
+    }
+
     match run.feed() {
       :unfinished => {}
       :mismatch(report) => @phase = :mismatch(run.gather(), report)
@@ -111,8 +133,43 @@ pub fn Machine.tick(edit self) {
 
 // Gives up a deal that's under way. It can't end a game, in case it arrives a moment too late.
 pub fn Machine.stop(edit self) {
+  if @phase is :jammed(_, _) { fail Refusal.jammed }
   :running(run) = @phase else fail Refusal.not_dealing
   @phase = :idle(run.gather())
+}
+
+// ## Jams
+
+pub fn Machine.plan_jam(edit self, jam: PlannedJam?) { @planned_jam = jam }
+
+// Returns the kind of jam if it's due now, and otherwise brings it one card closer.
+fn count_down(edit planned: PlannedJam?) -> JamKind? {
+  edit jam = planned else return none
+  if jam.after == 0 { return planned.take()?.kind }
+  jam.after -= 1
+  none
+}
+
+// A person has had their hands in the machine, and may have seen, moved or dropped a card. So the
+// deal begins again from the reading, and whatever is left to chance is shuffled afresh.
+pub fn Machine.clear_jam(edit self) {
+  claim succeeds == (old @phase is :jammed(_, _))
+  claim if old @phase is :jammed(before, _) {
+    @phase is :running(run) and run.request == before.request
+  }
+
+  :jammed(run, _) = @phase else fail Refusal.not_jammed
+  @phase = :running(Run(run.gather(), @deck, run.request, @pocket_count))
+}
+
+// The same, but the stuck card doesn't go back in. The machine finds that out only by reading.
+pub fn Machine.clear_jam_and_lose_card(edit self) {
+  claim if old @phase is :jammed(before, _) {
+    @phase is :running(run) and run.request == before.request
+  }
+
+  :jammed(run, stuck) = @phase else fail Refusal.not_jammed
+  @phase = :running(Run(cards.without(run.gather(), [stuck]), @deck, run.request, @pocket_count))
 }
 
 // ## During play

@@ -84,7 +84,7 @@ test "a line that isn't a command closes the connection, and the lines after it 
 test "a shuffle reads, sorts and delivers, and the hopper is shut meanwhile" {
   with_server(() => {
     _ = send("LOAD CANASTA")
-    expect send("SHUFFLE 4 11") == "OK reading pass=1/6 fed=0/108"
+    expect send("SHUFFLE 4 11") == "OK reading pass=1/6 fed=0/108 retries=0"
     wait(3s)
     expect send("STATUS").starts_with("OK sorting pass=2/6 ")
     for request in ["LOAD AS", "REMOVE AS", "UNLOAD", "DECK PACK", "SHUFFLE 2 15"] {
@@ -141,7 +141,8 @@ test "when two remotes ask for a deal at once, only one starts" {
     _ = send("LOAD CANASTA")
     replies =
       simulate(only: [], () => tasks.map(["ann", "bob"], name => send_on(name, "SHUFFLE 4 11")))
-    expect replies.sorted() == ["ERR busy The machine is dealing.", "OK reading pass=1/6 fed=0/108"]
+    expect replies.sorted()
+      == ["ERR busy The machine is dealing.", "OK reading pass=1/6 fed=0/108 retries=0"]
   })
 }
 
@@ -241,6 +242,49 @@ test "a teaching deal that can't be dealt is refused at once" {
     for arguments in ["", "/", "AS /", "/ AS", "AS / / KH", "PILE AS", "AS PILE"] {
       expect refusal_of("TEACH {arguments}") == "bad_arguments"
     }
+  })
+}
+
+test "a soft jam is retried without help" {
+  with_server(() => {
+    for request in ["LOAD CANASTA", "JAM SOFT 3", "SHUFFLE 4 11"] { _ = send(request) }
+    wait(1s)
+    expect send("STATUS").ends_with(" retries=1")
+    expect send("WAIT").starts_with("OK playing ")
+  })
+}
+
+test "a hard jam stops everything until it's cleared, and then the deal begins again" {
+  with_server(() => {
+    for request in ["LOAD CANASTA", "JAM HARD 250", "TEACH AS AS / KH JK"] { _ = send(request) }
+    expect send("WAIT") == "OK jammed pass=3/6 fed=34/108 retries=0"
+    for request in ["STOP", "UNLOAD", "SHUFFLE 4 11"] { expect refusal_of(request) == "jammed" }
+    expect refusal_of("TAKE 1 mabel-key") == "not_in_play"
+
+    expect send("CLEAR") == "OK reading pass=1/6 fed=0/108 retries=0"
+    expect refusal_of("CLEAR") == "not_jammed"
+    _ = send("WAIT")
+    expect send("TAKE 2 mabel-key") == "OK cards KH JK"
+  })
+}
+
+test "a card that's lost while clearing a jam is noticed" {
+  with_server(() => {
+    for request in ["LOAD CANASTA", "JAM HARD 541", "TEACH AS QH / KH JK"] { _ = send(request) }
+    expect send("WAIT") == "OK jammed pass=6/6 fed=1/108 retries=0"
+    expect send("CLEAR LOST") == "OK reading pass=1/6 fed=0/107 retries=0"
+    expect send("WAIT") == "OK mismatch hopper=107 deck=108 missing=QH extra=-"
+  })
+}
+
+test "a planned jam can be called off" {
+  with_server(() => {
+    for request in ["JAM", "JAM HARD", "JAM HARD -1", "JAM BIG 1", "CLEAR ALL"] {
+      expect refusal_of(request) == "bad_arguments"
+    }
+
+    for request in ["JAM HARD 0", "JAM OFF"] { _ = send(request) }
+    deal_canasta()
   })
 }
 

@@ -1,6 +1,7 @@
 // Parses a line into a command. README.md describes each one.
 import ./cards { Card, max_cards }
 import ./deal { PickupKey }
+import ./machine { JamKind, PlannedJam }
 import ./refusal { Refusal }
 import ./request { Count, Hand, Request }
 
@@ -13,6 +14,9 @@ pub type Command =
   | deal(Request)
   | wait
   | stop
+  | plan_jam(PlannedJam?)
+  | clear_jam
+  | clear_jam_and_lose_card
   | take_hand(seat: Size, key: PickupKey)
   | draw(PickupKey)
   | end_play
@@ -35,6 +39,12 @@ pub fn parse(line: [u8]) -> Command {
     "TEACH" => :deal(parse_teaching(arguments))
     "WAIT" => without_arguments(:wait, arguments)
     "STOP" => without_arguments(:stop, arguments)
+    "JAM" => :plan_jam(parse_jam(arguments))
+    "CLEAR" => match arguments {
+      [] => :clear_jam
+      [word] if word.equals_no_case_ascii("LOST") => :clear_jam_and_lose_card
+      else => fail Refusal.bad_arguments
+    }
     "TAKE" => {
       [seat, key] = arguments else fail Refusal.bad_arguments
       :take_hand(parse_count(seat) - 1, parse_key(key))  // The protocol numbers seats from 1.
@@ -72,6 +82,18 @@ fn parse_teaching(words: [Str]) -> Request {
   }
 
   Request.teaching(hands, pile_top)
+}
+
+fn parse_jam(words: [Str]) -> PlannedJam? {
+  match words {
+    [word] if word.equals_no_case_ascii("OFF") => none
+    [name, number] => {
+      kind = JamKind.from_name(name.lower_ascii()) else fail Refusal.bad_arguments
+      after = number.parse_digits(10) else fail Refusal.bad_arguments
+      PlannedJam { kind, after: Size.of(after) else fail Refusal.bad_arguments }
+    }
+    else => fail Refusal.bad_arguments
+  }
 }
 
 fn parse_count(word: Str) -> Count {

@@ -13,6 +13,8 @@ pub table Refusal | sentence: Str {
   hand_taken      | "Someone else has taken that hand."
   pile_empty      | "The draw pile is empty."
   busy            | "The machine is dealing."
+  jammed          | "A card is stuck, and has to be cleared."
+  not_jammed      | "No card is stuck."
   in_play         | "A game is being played."
   not_dealing     | "The machine isn't dealing."
   not_in_play     | "No cards have been dealt."

@@ -48,6 +48,14 @@ pub fn Run.new(stack: [Card], deck: [Card], request: Request, pocket_count: Pock
   Run { deck: copy deck, request, pocket_count, stage: :reading(copy stack, 0) }
 }
 
+// The card that the next feed will move. There's none if the hopper was empty from the start.
+pub fn Run.next_card(self) -> Card? {
+  match @stage {
+    :reading(stack, fed) | :delivering(stack, fed) => stack.get(fed)
+    :sorting(sorter) => sorter.next_card()
+  }
+}
+
 // Moves one card.
 pub fn Run.feed(edit self) -> Outcome {
   claim is_permutation(@held(), old @held()) and @deck == old @deck and @request == old @request

@@ -10,15 +10,18 @@ pub fn line(machine: Machine) -> Text {
       differences = "missing={tally(report.missing)} extra={tally(report.extra)}"
       "mismatch hopper={hopper.size} deck={machine.deck.size} {differences}"
     }
-    :running(run) => progress_line(run.progress())
+    :running(run) => {
+      progress = run.progress()
+      "{progress.activity.name} {progress_fields(progress)} retries={machine.retries}"
+    }
+    :jammed(run, _) => "jammed {progress_fields(run.progress())} retries={machine.retries}"
     :playing(deal) => playing_line(deal.hand_sizes, deal.taken(), deal.pile_size())
   }
 }
 
 // This leaves out how full each pocket is, which would show where each card is going.
-fn progress_line(progress: Progress) -> Text {
-  Progress { activity, pass, passes, fed, of } = progress
-  "{activity.name} pass={pass}/{passes} fed={fed}/{of}"
+fn progress_fields(progress: Progress) -> Text {
+  "pass={progress.pass}/{progress.passes} fed={progress.fed}/{progress.of}"
 }
 
 fn playing_line(hand_sizes: [Int], taken: [Bool], pile_size: Size) -> Text {

@@ -49,6 +49,9 @@ fn run_command(edit connection: listener.Connection, command: Command) -> Text {
       current_status()
     }
     :stop => operate((edit machine) => machine.stop())
+    :plan_jam(jam) => operate((edit machine) => machine.plan_jam(jam))
+    :clear_jam => operate((edit machine) => machine.clear_jam())
+    :clear_jam_and_lose_card => operate((edit machine) => machine.clear_jam_and_lose_card())
     :take_hand(seat, key) =>
       cards_line(state.change((edit machine) => machine.take_hand(seat, key)))
     :draw(key) => cards_line([state.change((edit machine) => machine.draw(key))])
