@@ -36,6 +36,14 @@ pub spec fn Deal.hand(self, seat: Int) -> [Card] {
   request.hand_in(@order, @hand_sizes, seat)
 }
 
+// Whether two deals look alike to someone who sees only the backs of the cards.
+pub spec fn Deal.looks_like(self, other: Deal) -> Bool {
+  @hand_sizes == other.hand_sizes
+    and @order.size == other.order.size
+    and @draw_keys.size == other.draw_keys.size
+    and @hand_keys.map(key => key is none) == other.hand_keys.map(key => key is none)
+}
+
 pub fn Deal.new(order: [Card], hand_sizes: [Count]) -> Deal {
   proved require hand_sizes.sum() <= order.size
   claim result.dealt() == order and result.hand_sizes == hand_sizes

@@ -19,6 +19,16 @@ pub fn line(machine: Machine) -> Text {
   }
 }
 
+// **Secrecy.** During play, the line is the same whichever cards were dealt, and whichever keys
+// picked them up.
+pub proof fn line_hides_the_cards(one: Machine, other: Machine) {
+  claim if one.phase is :playing(deal)
+      and other.phase is :playing(alike)
+      and deal.looks_like(alike) {
+    line(one) == line(other)
+  }
+}
+
 // This leaves out how full each pocket is, which would show where each card is going.
 fn progress_fields(progress: Progress) -> Text {
   "pass={progress.pass}/{progress.passes} fed={progress.fed}/{progress.of}"
