@@ -1,0 +1,53 @@
+#!/bin/bash
+# Runs the built server on real sockets: a shuffle, the largest teaching deal with a jam, and a
+# shutdown. The test runner sets PROGRAM and PORT.
+set -e
+trap 'kill "$pid" 2> /dev/null || true' EXIT
+
+connect() { exec 3<> "/dev/tcp/127.0.0.1/$PORT"; }
+
+# Sends the request $1, and exits with an error unless the reply matches the pattern $2.
+expect() {
+  printf '%s\r\n' "$1" >&3
+  read -r -t 70 reply <&3 || reply='no reply'
+  [[ $reply == $2 ]] || { echo "${1:0:60} gave ${reply:0:200}"; exit 1; }
+}
+
+for option in --pockets=1 --pockets=17 --card-time=-1s; do
+  code=0
+  timeout 10 "$PROGRAM" --listen "127.0.0.1:$PORT" "$option" 2> /dev/null || code=$?
+  [ $code = 2 ] || { echo "$option gave exit code $code"; exit 1; }
+done
+
+"$PROGRAM" --listen "127.0.0.1:$PORT" --pockets 2 --card-time 0s &
+pid=$!
+for _ in $(seq 100); do
+  (connect) 2> /dev/null && break
+  sleep 0.1
+done
+connect
+
+expect 'LOAD CANASTA' 'OK idle hopper=108 deck=108'
+expect 'SHUFFLE 4 11' 'OK reading pass=1/9 fed=0/108 retries=0'
+expect 'WAIT' 'OK playing hands=11,11,11,11 waiting=1,2,3,4 pile=64'
+expect 'TAKE 1 mabel-key' 'OK cards *'
+expect 'END' 'OK idle hopper=108 deck=108'
+expect 'UNLOAD' 'OK idle hopper=0 deck=108'
+
+# A full hopper, with each card asked for by name as a hand of its own.
+order=()
+for _ in $(seq 19); do order+=({K,Q,J,10,9,8,7,6,5,4,3,2,A}{S,H,D,C}); done
+for _ in $(seq 12); do order+=(JK); done
+hands=$(printf ' / %s' "${order[@]}")
+
+expect 'DECK PACK*19 JK*12' 'OK idle hopper=0 deck=1000'
+expect 'LOAD JK*12 PACK*19' 'OK idle hopper=1000 deck=1000'
+expect 'JAM HARD 11999' 'OK idle *'
+expect "TEACH ${hands:3}" 'OK reading pass=1/12 fed=0/1000 retries=0'
+expect 'WAIT' 'OK jammed pass=12/12 fed=999/1000 retries=0'
+expect 'CLEAR' 'OK reading *'
+expect 'WAIT' 'OK playing * pile=0'
+for seat in $(seq 1000); do expect "TAKE $seat seat-key-$seat" "OK cards ${order[seat - 1]}"; done
+
+kill "$pid"
+wait "$pid" || { echo "it didn't exit cleanly on SIGTERM"; exit 1; }
