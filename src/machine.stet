@@ -35,6 +35,17 @@ pub type Machine {
     is_permutation(@held(), (old self).held())
   }
 
+  // No command changes what a deal was asked for, or the cards of a game that's being played.
+  claim every method {
+    match ((old self).phase, @phase) {
+      (:running(before) | :jammed(before, _), :running(run) | :jammed(run, _)) =>
+        run.request == before.request
+      (:playing(before), :playing(deal)) =>
+        deal.dealt() == before.dealt() and deal.hand_sizes == before.hand_sizes
+      else => true
+    }
+  }
+
   claim not @deck.is_empty()
   claim if @phase is :running(run) | :jammed(run, _) { run.deck == @deck }
 
@@ -65,6 +76,8 @@ fn Machine.hopper(self) -> List<Card> {
 
 // Adds cards to the hopper, to be fed after those that are already there.
 pub fn Machine.load(edit self, stack: [Card]) {
+  claim @held() == if succeeds { (old self).held() + stack } else { (old self).held() }
+
   hopper = @hopper()
   if hopper.size + stack.size > max_cards { fail Refusal.too_many_cards }
   @phase = :idle(hopper + stack)
@@ -72,6 +85,8 @@ pub fn Machine.load(edit self, stack: [Card]) {
 
 // Picks the named cards out of the hopper.
 pub fn Machine.remove(edit self, unwanted: [Card]) {
+  claim if succeeds { is_permutation(@held() + unwanted, (old self).held()) }
+
   hopper = @hopper()
   if not cards.includes(hopper, unwanted) { fail Refusal.not_in_hopper }
   @phase = :idle(cards.without(hopper, unwanted))
@@ -84,6 +99,7 @@ pub fn Machine.unload(edit self) {
 
 pub fn Machine.declare(edit self, deck: [Card]) {
   require not deck.is_empty()
+  claim @deck == if succeeds { deck } else { old @deck }
 
   @phase = :idle(@hopper())  // A report of a mismatch was about the old deck.
   @deck = copy deck
@@ -92,6 +108,7 @@ pub fn Machine.declare(edit self, deck: [Card]) {
 // ## Dealing
 
 pub fn Machine.start(edit self, request: Request) {
+  claim succeeds == (old @phase is :idle(_) | :mismatch(_, _) and request.fits(@deck))
   claim if succeeds { @phase is :running(run) and run.request == request }
 
   hopper = @hopper()
