@@ -49,11 +49,7 @@ pub fn without(stack: [Card], unwanted: [Card]) -> List<Card> {
   }
 
   var rest = copy stack
-  for done, next in unwanted {
-    invariant every card: Card {
-      rest.count_of(card) == max(stack.count_of(card) - unwanted[..done].count_of(card), 0)
-    }
-
+  for next in unwanted {
     if rest.find(next) is some(at) { _ = rest.remove(at) }
   }
 

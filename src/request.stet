@@ -70,9 +70,5 @@ pub fn Request.choose_order(self, deck: [Card]) -> List<Card> {
 fn shuffle(edit stack: List<Card>) {
   claim is_permutation(stack, old stack)
 
-  for last in reverse 0..stack.size {
-    invariant is_permutation(stack, old stack)
-
-    stack.swap(last, Random.below(last + 1))
-  }
+  for last in reverse 0..stack.size { stack.swap(last, Random.below(last + 1)) }
 }

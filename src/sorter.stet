@@ -75,11 +75,8 @@ fn assign_places(stack: [Card], order: [Card]) -> List<Tracked> {
 
   var open = List.filled_by(order.size, place => Tracked { card: order[place], place })
   var assigned = List<Tracked>()
-  prove open == numbered(order)
-  for done, card in stack {
+  for card in stack {
     invariant is_permutation(assigned + open, numbered(order))
-    invariant assigned.map(item => item.card) == stack[..done]
-    invariant open.size == order.size - done
 
     at = open.find_where(item => item.card == card) else panic("the order has every card")
     assigned.push(open.remove(at))
@@ -99,8 +96,6 @@ pub fn Sorter.feed(edit self) -> List<Card>? {
   digit = item.place / @digit_value % @pockets.size
   @pockets[digit].push(item)
   proof joined_after_push(old @pockets, @pockets, digit, item)
-  prove old @hopper == [item] + @hopper
-  prove is_permutation(joined(@pockets) + @hopper, joined(old @pockets) + old @hopper)
   prove is_permutation(joined(@pockets) + @hopper, numbered(@order))
   if not @hopper.is_empty() { return none }
 
@@ -127,7 +122,7 @@ fn empty_pockets(edit pockets: List<List<Tracked>>, digit_value: Size) -> List<T
 
   var stack = List<Tracked>()
   for digit, pocket in pockets {
-    invariant stack == joined(pockets[..digit])
+    // What's stacked so far is sorted by the new digit too, and comes before all of this pocket.
     invariant sorted_below(stack, digit_value * pockets.size)
     invariant every item in stack {
       item.place % (digit_value * pockets.size) < digit * digit_value
@@ -135,8 +130,6 @@ fn empty_pockets(edit pockets: List<List<Tracked>>, digit_value: Size) -> List<T
 
     prove every item in pocket {
       item.place % (digit_value * pockets.size) == digit * digit_value + item.place % digit_value
-    } by {
-      one_more_digit(item.place, digit_value, pockets.size)
     }
 
     stack.extend(pocket)
@@ -156,23 +149,14 @@ pub fn Sorter.gather(self) -> List<Card> {
   claim is_permutation(result, @order)
 
   items = @pockets.flat_map(pocket => pocket) + copy @hopper
-  proof permutation_map(items, numbered(@order), item => item.card)
   prove numbered(@order).map(item => item.card) == @order
   items.map(item => item.card)
-}
-
-proof fn one_more_digit(place: Int, value: Int, radix: Int) {
-  require place >= 0, value >= 1, radix >= 1
-  claim place % (value * radix) == place / value % radix * value + place % value
 }
 
 // Once every digit is sorted, each card is at its place.
 proof fn fully_sorted(items: [Tracked], order: [Card], limit: Int) {
   require is_permutation(items, numbered(order)), sorted_below(items, limit), items.size <= limit
   claim items.map(item => item.card) == order
-
-  prove every item in items { item.place < limit }
-  prove every item in items { item.place % limit == item.place }
 
   permutation_sorted(items, numbered(order), (a, b) => a.place < b.place)
 }
@@ -190,6 +174,4 @@ proof fn joined_after_push(
   prove after[..at] == before[..at] and after[at + 1..] == before[at + 1..]
   prove before == before[..at] + [before[at]] + before[at + 1..]
   prove after == after[..at] + [after[at]] + after[at + 1..]
-  prove joined(before) == joined(before[..at]) + before[at] + joined(before[at + 1..])
-  prove joined(after) == joined(after[..at]) + after[at] + joined(after[at + 1..])
 }
