@@ -14,3 +14,15 @@ SPEC.md is a brief, so these were decided here. The owner may want them otherwis
 5. A complete deck always gets dealt, once any jam is cleared.
 6. Nobody else sees the cards that I took, and asking again doesn't give me different ones.
 7. A shuffle is fair, however the cards were stacked.
+
+## Other rules
+- The number of passes depends only on the size of the deck and the number of pockets, so that it gives nothing away.
+- Only one jam is planned at a time, and a new `JAM` replaces it. It waits through later deals until enough cards have moved.
+- `retries` counts from the `SHUFFLE` or `TEACH`, and carries on through a `CLEAR`.
+- A jammed machine refuses `STOP` until it has been cleared.
+- A deal from an empty hopper ends as a mismatch with every card missing.
+- A mismatch stays in the status until the hopper or the deck is changed, or another deal starts.
+- Keys are forgotten at `END`.
+- A blank line counts as an unknown command.
+- A connection is closed after four silent hours, or if one line takes 30 seconds to arrive. The machine carries on without it.
+- A shutdown abandons the deal, and a `WAIT` is answered with the status as it stands.

@@ -1,6 +1,102 @@
 # Card dealing machine
 
-A TCP server that simulates a tabletop card dealer, for whoever builds its remote.
+A TCP server that simulates a tabletop card dealer, for whoever builds its large-button remote. The machine reads each card of a stack, checks them against the declared deck, sorts them through a few pockets, and delivers shuffled or prepared hands and a draw pile.
 
     stet build
     tmp/main --listen 127.0.0.1:7000
+
+`--pockets` sets the number of sorting pockets (2 to 16, and 4 by default). `--card-time` sets how long one card takes to move. At the default of `20ms`, a canasta deal takes about 13 seconds, and `0s` makes it immediate.
+
+All connections share one machine, which starts empty and isn't saved. There's no sign-in or encryption, so listen only where you trust every caller.
+
+## A session
+Connect with `nc 127.0.0.1 7000`, and type the lines that follow `>`.
+
+    > LOAD CANASTA
+    OK idle hopper=108 deck=108
+    > REMOVE QS
+    OK idle hopper=107 deck=108
+    > SHUFFLE 4 11
+    OK reading pass=1/6 fed=0/107 retries=0
+    > WAIT
+    OK mismatch hopper=107 deck=108 missing=QS extra=-
+    > LOAD QS
+    OK idle hopper=108 deck=108
+    > JAM HARD 150
+    OK idle hopper=108 deck=108
+    > TEACH KH KH JK / 7C 7D 2S PILE 3H
+    OK reading pass=1/6 fed=0/108 retries=0
+    > WAIT
+    OK jammed pass=2/6 fed=42/108 retries=0
+    > CLEAR
+    OK reading pass=1/6 fed=0/108 retries=0
+    > WAIT
+    OK playing hands=3,3 waiting=1,2 pile=102
+    > TAKE 1 mabel-4f9c21
+    OK cards KH KH JK
+    > DRAW mabel-b70e55
+    OK cards 3H
+    > STATUS
+    OK playing hands=3,3 waiting=2 pile=101
+    > END
+    OK idle hopper=108 deck=108
+
+## The protocol
+A request is one line of words, of up to 8,192 bytes, and gets one line in reply. Only keys are case-sensitive.
+
+A card is a rank (`A`, `2` to `10`, `J`, `Q`, `K`) and a suit (`C`, `D`, `H`, `S`), or `JK` for a joker. In a list of cards, `PACK` is the 52 without jokers, `CANASTA` is two packs and four jokers, and `*n` repeats any of these, as in `PACK*2 JK*4`. The hopper and the deck each hold up to 1,000 cards.
+
+| Request | When | What it does |
+|-|-|-|
+| `STATUS` | any time | Nothing but reply. |
+| `WAIT` | any time | Replies once the machine isn't moving cards, or after a minute. |
+| `DECK cards` | between deals | Declares the proper deck, which is `CANASTA` at first. |
+| `LOAD cards` | between deals | Adds cards to the hopper, to be fed in that order. |
+| `REMOVE cards` | between deals | Takes those cards out of the hopper. |
+| `UNLOAD` | between deals | Empties the hopper. |
+| `SHUFFLE seats size` | between deals | Starts a random deal of `size` cards to each seat. |
+| `TEACH cards / cards … [PILE cards]` | between deals | Starts a deal of exactly those hands, with those cards on top of the pile. The rest are shuffled under them. |
+| `STOP` | while moving cards | Gives up the deal, and puts the cards back in the hopper. |
+| `CLEAR` | when jammed | Puts the stuck card back. The deal begins again from the reading, with a new shuffle. |
+| `TAKE seat key` | in play | Picks up that seat's hand. Seats count from 1. |
+| `DRAW key` | in play | Picks up the top card of the pile. |
+| `END` | in play | Ends the game, and puts every card back in the hopper. |
+
+**Keys.** A key is a word of 8 to 64 bytes that the remote makes up at random, for each hand and for each draw. The same key shows the same cards again and takes no more, so it's safe to repeat a request after a lost reply or a double press.
+
+**Causing trouble.** These let you try a remote against a machine that goes wrong.
+
+| Request | What it does |
+|-|-|
+| `JAM SOFT n` | A card catches after `n` more have moved. The machine backs it out, tries again, and counts that in `retries`. |
+| `JAM HARD n` | The same, but the machine stops until it gets `CLEAR`. |
+| `JAM OFF` | Calls off the planned jam. |
+| `CLEAR LOST` | Clears a jam without putting the stuck card back. |
+
+**Replies.** `TAKE` and `DRAW` reply with `OK cards …`. The others reply with `OK` and the status, which is one of these. An empty list is `-`.
+
+| Status | Meaning |
+|-|-|
+| `idle hopper=108 deck=108` | It's between deals. |
+| `mismatch hopper=107 deck=108 missing=QS,JK*2 extra=2C*2` | It's between deals, since the stack wasn't the deck. Put that right, and ask again. |
+| `reading pass=1/6 fed=40/108 retries=0` | It's moving cards. The later passes are `sorting`, and the last is `delivering`. |
+| `jammed pass=2/6 fed=42/108 retries=0` | A card is stuck. |
+| `playing hands=11,11 waiting=2 pile=86` | The hands are out. It gives their sizes, the seats that haven't taken theirs, and the cards left to draw. |
+
+A refusal is `ERR name sentence`, and changes nothing. The sentence is for the remote to show, and [src/refusal.stet](src/refusal.stet) lists them all. The connection is closed after `unknown_command`, `line_too_long` and `server_full`.
+
+## What's proved
+These hold for the machine itself, for every deck, stack and number of pockets.
+- No hand or card is given out until the stack is exactly the declared deck, counting duplicates. The exact deck is never reported as a mismatch.
+- The passes through the pockets end with a prepared deal's hands, and the top of its pile, in the order that was asked for, whatever order went in.
+- During play, the status line is the same whichever cards were dealt.
+- Sorting, stopping, jamming, `CLEAR` and `END` never lose or double a card.
+- A hand goes to the first key that asks for it and to no other, and a key that has drawn only ever shows that card.
+
+## What's only tested
+- That a deal always finishes, in the planned number of passes, and that nothing panics on the way.
+- That a shuffle is fair: for five cards, each order comes from exactly one sequence of the system's random numbers.
+- That the status says nothing about the order before play begins.
+- Which card `CLEAR LOST` loses.
+- Reading requests, passing each to the machine, and writing replies, including the lists in a mismatch.
+- Timing, several remotes at once, and shutting down.
