@@ -19,13 +19,26 @@ pub type Deal {
   claim @hand_keys.size == @hand_sizes.size
   claim @hand_sizes.sum() + @draw_keys.size <= @order.size
 
-  // The cards don't change during play, and whatever has been picked up stays with its key.
-  claim every method {
-    @order == old @order
-      and @hand_sizes == old @hand_sizes
-      and (old @draw_keys).is_prefix_of(@draw_keys)
-      and every seat, key in old @hand_keys { key is none or @hand_keys[seat] == key }
-  }
+  claim every method { @follows(old self) }
+
+// The cards don't change during play, and whatever has been picked up stays with its key.
+pub spec fn Deal.follows(self, before: Deal) -> Bool {
+  @order == before.order
+    and @hand_sizes == before.hand_sizes
+    and @hand_keys.size == before.hand_keys.size
+    and before.draw_keys.is_prefix_of(@draw_keys)
+    and every seat, key in before.hand_keys { key is none or @hand_keys[seat] == key }
+}
+
+pub spec fn Deal.is_held_by(self, seat: Int, key: PickupKey) -> Bool {
+  0 <= seat < @hand_keys.size and @hand_keys[seat] == key
+}
+
+// The nth key to draw gets the nth card of the pile.
+pub spec fn Deal.drawn_by(self, key: PickupKey) -> Card? {
+  depth = @draw_keys.find(key) else return none
+  @order.get(@hand_sizes.sum() + depth)
+}
 
 // All the cards, as they were dealt.
 pub spec fn Deal.dealt(self) -> [Card] { @order }
@@ -60,7 +73,7 @@ pub fn Deal.take_hand(edit self, seat: Size, key: PickupKey) -> List<Card> {
   claim succeeds
     == (seat < @hand_sizes.size
       and ((old @hand_keys)[seat] is none or (old @hand_keys)[seat] == key))
-  claim if succeeds { @hand_keys[seat] == key and result == @hand(seat) }
+  claim if succeeds { @is_held_by(seat, key) and result == @hand(seat) }
 
   if seat >= @hand_sizes.size { fail Refusal.no_such_seat }
   if @hand_keys[seat] is some(holder) and holder != key { fail Refusal.hand_taken }
@@ -79,9 +92,7 @@ pub fn Deal.draw(edit self, key: PickupKey) -> Card {
       old @draw_keys
     }
 
-  claim if succeeds {
-    @draw_keys.find(key) is some(depth) and result == @dealt()[@hand_sizes.sum() + depth]
-  }
+  claim if succeeds { @drawn_by(key) == result }
 
   top = @hand_sizes.sum()
   if @draw_keys.find(key) is some(depth) { return @order[top + depth] }

@@ -35,13 +35,12 @@ pub type Machine {
     is_permutation(@held(), (old self).held())
   }
 
-  // No command changes what a deal was asked for, or the cards of a game that's being played.
+  // No command changes what a deal was asked for, or who has which cards during play.
   claim every method {
     match ((old self).phase, @phase) {
       (:running(before) | :jammed(before, _), :running(run) | :jammed(run, _)) =>
         run.request == before.request
-      (:playing(before), :playing(deal)) =>
-        deal.dealt() == before.dealt() and deal.hand_sizes == before.hand_sizes
+      (:playing(before), :playing(deal)) => deal.follows(before)
       else => true
     }
   }
@@ -192,6 +191,7 @@ pub fn Machine.clear_jam_and_lose_card(edit self) {
 // ## During play
 
 pub fn Machine.take_hand(edit self, seat: Size, key: PickupKey) -> List<Card> {
+  claim if succeeds { @phase is :playing(deal) and deal.is_held_by(seat, key) }
   claim if succeeds {
     old @phase is :playing(deal) and seat < deal.hand_sizes.size and result == deal.hand(seat)
   }
@@ -201,6 +201,7 @@ pub fn Machine.take_hand(edit self, seat: Size, key: PickupKey) -> List<Card> {
 
 pub fn Machine.draw(edit self, key: PickupKey) -> Card {
   claim if succeeds { old @phase is :playing(_) }
+  claim if succeeds { @phase is :playing(deal) and deal.drawn_by(key) == result }
 
   if edit @phase is :playing(deal) { deal.draw(key) } else { fail Refusal.not_in_play }
 }
