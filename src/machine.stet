@@ -35,14 +35,44 @@ pub type Machine {
     is_permutation(@held(), (old self).held())
   }
 
-  // No command changes what a deal was asked for, or who has which cards during play.
+  // A refusal changes nothing.
   claim every method {
-    match ((old self).phase, @phase) {
-      (:running(before) | :jammed(before, _), :running(run) | :jammed(run, _)) =>
-        run.request == before.request
-      (:playing(before), :playing(deal)) => deal.follows(before)
-      else => true
+    if fails { identical(self, old self) }
+  }
+
+  claim every method except [declare] { @deck == old @deck }
+
+  // A deal begins only when it's asked for.
+  claim every method except [start] {
+    if (old self).is_between_deals() { @is_between_deals() }
+  }
+
+  // Only the motor moves a deal on, and only a stop gives it up.
+  claim every method except [tick, stop] {
+    if old @phase is :running(_) { @phase == old @phase }
+  }
+
+  // A jam stays until it's cleared.
+  claim every method except [clear_jam, clear_jam_and_lose_card] {
+    if old @phase is :jammed(_, _) { @phase == old @phase }
+  }
+
+  // No command changes what a deal was asked for.
+  claim every method {
+    if old @phase is :running(before) | :jammed(before, _)
+        and @phase is :running(run) | :jammed(run, _) {
+      run.request == before.request
     }
+  }
+
+  // A game goes on until it's ended, and cards that were picked up stay with their keys.
+  claim every method except [end_play] {
+    if old @phase is :playing(before) { @phase is :playing(deal) and deal.follows(before) }
+  }
+
+  // Until then, nothing changes it but picking up cards.
+  claim every method except [take_hand, draw, end_play] {
+    if old @phase is :playing(_) { @phase == old @phase }
   }
 
   claim not @deck.is_empty()
@@ -56,6 +86,8 @@ pub spec fn Machine.held(self) -> [Card] {
     :playing(deal) => deal.dealt()
   }
 }
+
+pub spec fn Machine.is_between_deals(self) -> Bool { @phase is :idle(_) | :mismatch(_, _) }
 
 pub fn Machine.new(pocket_count: PocketCount) -> Machine { Machine { pocket_count } }
 
@@ -107,7 +139,7 @@ pub fn Machine.declare(edit self, deck: [Card]) {
 // ## Dealing
 
 pub fn Machine.start(edit self, request: Request) {
-  claim succeeds == (old @phase is :idle(_) | :mismatch(_, _) and request.fits(@deck))
+  claim succeeds == ((old self).is_between_deals() and request.fits(@deck))
   claim if succeeds { @phase is :running(run) and run.request == request }
 
   hopper = @hopper()
@@ -149,6 +181,9 @@ pub fn Machine.tick(edit self) {
 
 // Gives up a deal that's under way. It can't end a game, in case it arrives a moment too late.
 pub fn Machine.stop(edit self) {
+  claim succeeds == (old @phase is :running(_))
+  claim if succeeds { @phase is :idle(_) }
+
   if @phase is :jammed(_, _) { fail Refusal.jammed }
   :running(run) = @phase else fail Refusal.not_dealing
   @phase = :idle(run.gather())
@@ -208,6 +243,9 @@ pub fn Machine.draw(edit self, key: PickupKey) -> Card {
 
 // The players put all of the cards back in the hopper.
 pub fn Machine.end_play(edit self) {
+  claim succeeds == (old @phase is :playing(_))
+  claim if succeeds { @phase is :idle(_) }
+
   :playing(deal) = @phase else fail Refusal.not_in_play
   @phase = :idle(deal.gather())
 }
