@@ -77,6 +77,7 @@ pub type Machine {
 
   claim not @deck.is_empty()
   claim if @phase is :running(run) | :jammed(run, _) { run.deck == @deck }
+  claim if @phase is :jammed(run, stuck) { run.next_card() == stuck and run.held().has(stuck) }
 
 // The cards that are in the machine or on the table, in some order.
 pub spec fn Machine.held(self) -> [Card] {
@@ -107,6 +108,8 @@ fn Machine.hopper(self) -> List<Card> {
 
 // Adds cards to the hopper, to be fed after those that are already there.
 pub fn Machine.load(edit self, stack: [Card]) {
+  claim succeeds
+    == ((old self).is_between_deals() and (old self).held().size + stack.size <= max_cards)
   claim @held() == if succeeds { (old self).held() + stack } else { (old self).held() }
 
   hopper = @hopper()
@@ -116,6 +119,9 @@ pub fn Machine.load(edit self, stack: [Card]) {
 
 // Picks the named cards out of the hopper.
 pub fn Machine.remove(edit self, unwanted: [Card]) {
+  claim succeeds
+    == ((old self).is_between_deals()
+      and every card: Card { unwanted.count_of(card) <= (old self).held().count_of(card) })
   claim if succeeds { is_permutation(@held() + unwanted, (old self).held()) }
 
   hopper = @hopper()
@@ -124,12 +130,16 @@ pub fn Machine.remove(edit self, unwanted: [Card]) {
 }
 
 pub fn Machine.unload(edit self) {
+  claim succeeds == (old self).is_between_deals()
+  claim if succeeds { @held().is_empty() }
+
   _ = @hopper()
   @phase = :idle([])
 }
 
 pub fn Machine.declare(edit self, deck: [Card]) {
   require not deck.is_empty()
+  claim succeeds == (old self).is_between_deals()
   claim @deck == if succeeds { deck } else { old @deck }
 
   @phase = :idle(@hopper())  // A report of a mismatch was about the old deck.
@@ -215,6 +225,10 @@ pub fn Machine.clear_jam(edit self) {
 
 // The same, but the stuck card doesn't go back in. The machine finds that out only by reading.
 pub fn Machine.clear_jam_and_lose_card(edit self) {
+  // It loses one copy of the stuck card, and no other.
+  claim if old @phase is :jammed(_, stuck) { is_permutation(@held() + [stuck], (old self).held()) }
+
+  claim succeeds == (old @phase is :jammed(_, _))
   claim if old @phase is :jammed(before, _) {
     @phase is :running(run) and run.request == before.request
   }

@@ -50,6 +50,8 @@ pub fn Run.new(stack: [Card], deck: [Card], request: Request, pocket_count: Pock
 
 // The card that the next feed will move. There's none if the hopper was empty from the start.
 pub fn Run.next_card(self) -> Card? {
+  claim if result is some(card) { @held().has(card) } else { @held().is_empty() }
+
   match @stage {
     :reading(stack, fed) | :delivering(stack, fed) => stack.get(fed)
     :sorting(sorter) => sorter.next_card()

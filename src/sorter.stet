@@ -139,7 +139,13 @@ fn empty_pockets(edit pockets: List<List<Tracked>>, digit_value: Size) -> List<T
   stack
 }
 
-pub fn Sorter.next_card(self) -> Card { @hopper[0].card }
+pub fn Sorter.next_card(self) -> Card {
+  claim @order.has(result)
+
+  prove (joined(@pockets) + @hopper).has(@hopper[0])
+  prove numbered(@order).has(@hopper[0])
+  @hopper[0].card
+}
 
 // How many cards this pass has still to feed.
 pub fn Sorter.waiting(self) -> Size { @hopper.size }
