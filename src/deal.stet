@@ -20,6 +20,9 @@ pub type Deal {
   claim @hand_sizes.sum() + @draw_keys.size <= @order.size
 
   claim every method { @follows(old self) }
+  claim every method {
+    if fails { identical(self, old self) }
+  }
 
 // The cards don't change during play, and whatever has been picked up stays with its key.
 pub spec fn Deal.follows(self, before: Deal) -> Bool {
@@ -38,6 +41,35 @@ pub spec fn Deal.is_held_by(self, seat: Int, key: PickupKey) -> Bool {
 pub spec fn Deal.drawn_by(self, key: PickupKey) -> Card? {
   depth = @draw_keys.find(key) else return none
   @order.get(@hand_sizes.sum() + depth)
+}
+
+pub spec fn Deal.is_untouched(self) -> Bool {
+  @draw_keys.is_empty() and every holder in @hand_keys { holder is none }
+}
+
+// A hand goes to the first key that asks for it, and to no other.
+pub spec fn Deal.may_take(self, seat: Int, key: PickupKey) -> Bool {
+  0 <= seat < @hand_keys.size and (@hand_keys[seat] is none or @hand_keys[seat] == key)
+}
+
+// The key holds that hand, and nothing else has been picked up since `before`.
+pub spec fn Deal.is_after_taking(self, before: Deal, seat: Int, key: PickupKey) -> Bool {
+  @follows(before)
+    and @is_held_by(seat, key)
+    and @draw_keys == before.draw_keys
+    and every other, holder in before.hand_keys { other == seat or @hand_keys[other] == holder }
+}
+
+pub spec fn Deal.may_draw(self, key: PickupKey) -> Bool {
+  @draw_keys.has(key) or @hand_sizes.sum() + @draw_keys.size < @order.size
+}
+
+// The key has taken the top card, unless it already had one, and nothing else has been picked up.
+pub spec fn Deal.is_after_drawing(self, before: Deal, key: PickupKey) -> Bool {
+  @follows(before)
+    and @hand_keys == before.hand_keys
+    and @draw_keys
+      == if before.draw_keys.has(key) { before.draw_keys } else { before.draw_keys + [key] }
 }
 
 // All the cards, as they were dealt.
@@ -59,7 +91,7 @@ pub spec fn Deal.looks_like(self, other: Deal) -> Bool {
 
 pub fn Deal.new(order: [Card], hand_sizes: [Count]) -> Deal {
   proved require hand_sizes.sum() <= order.size
-  claim result.dealt() == order and result.hand_sizes == hand_sizes
+  claim result.dealt() == order and result.hand_sizes == hand_sizes and result.is_untouched()
 
   Deal {
     hand_sizes: copy hand_sizes,
@@ -69,11 +101,10 @@ pub fn Deal.new(order: [Card], hand_sizes: [Count]) -> Deal {
 }
 
 pub fn Deal.take_hand(edit self, seat: Size, key: PickupKey) -> List<Card> {
-  // A hand goes to the first key that asks for it, and to no other.
-  claim succeeds
-    == (seat < @hand_sizes.size
-      and ((old @hand_keys)[seat] is none or (old @hand_keys)[seat] == key))
-  claim if succeeds { @is_held_by(seat, key) and result == @hand(seat) }
+  claim succeeds == (old self).may_take(seat, key)
+  claim if succeeds {
+    @is_after_taking(old self, seat, key) and result == @hand(seat)
+  }
 
   if seat >= @hand_sizes.size { fail Refusal.no_such_seat }
   if @hand_keys[seat] is some(holder) and holder != key { fail Refusal.hand_taken }
@@ -83,16 +114,10 @@ pub fn Deal.take_hand(edit self, seat: Size, key: PickupKey) -> List<Card> {
 }
 
 pub fn Deal.draw(edit self, key: PickupKey) -> Card {
-  // A new key takes the top card, if there is one, and a key only ever shows the card that it took.
-  claim succeeds == ((old @draw_keys).has(key) or old @pile_size() > 0)
-  claim @draw_keys
-    == if succeeds and not (old @draw_keys).has(key) {
-      old @draw_keys + [key]
-    } else {
-      old @draw_keys
-    }
-
-  claim if succeeds { @drawn_by(key) == result }
+  claim succeeds == (old self).may_draw(key)
+  claim if succeeds {
+    @is_after_drawing(old self, key) and @drawn_by(key) == result
+  }
 
   top = @hand_sizes.sum()
   if @draw_keys.find(key) is some(depth) { return @order[top + depth] }

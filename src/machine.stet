@@ -65,6 +65,11 @@ pub type Machine {
     }
   }
 
+  // A game begins with nothing taken or drawn.
+  claim every method {
+    if old @phase is not :playing(_) and @phase is :playing(deal) { deal.is_untouched() }
+  }
+
   // A game goes on until it's ended, and cards that were picked up stay with their keys.
   claim every method except [end_play] {
     if old @phase is :playing(before) { @phase is :playing(deal) and deal.follows(before) }
@@ -240,17 +245,21 @@ pub fn Machine.clear_jam_and_lose_card(edit self) {
 // ## During play
 
 pub fn Machine.take_hand(edit self, seat: Size, key: PickupKey) -> List<Card> {
-  claim if succeeds { @phase is :playing(deal) and deal.is_held_by(seat, key) }
-  claim if succeeds {
-    old @phase is :playing(deal) and seat < deal.hand_sizes.size and result == deal.hand(seat)
+  claim succeeds == (old @phase is :playing(before) and before.may_take(seat, key))
+  claim if succeeds and old @phase is :playing(before) {
+    @phase is :playing(deal)
+      and deal.is_after_taking(before, seat, key)
+      and result == before.hand(seat)
   }
 
   if edit @phase is :playing(deal) { deal.take_hand(seat, key) } else { fail Refusal.not_in_play }
 }
 
 pub fn Machine.draw(edit self, key: PickupKey) -> Card {
-  claim if succeeds { old @phase is :playing(_) }
-  claim if succeeds { @phase is :playing(deal) and deal.drawn_by(key) == result }
+  claim succeeds == (old @phase is :playing(before) and before.may_draw(key))
+  claim if succeeds and old @phase is :playing(before) {
+    @phase is :playing(deal) and deal.is_after_drawing(before, key) and deal.drawn_by(key) == result
+  }
 
   if edit @phase is :playing(deal) { deal.draw(key) } else { fail Refusal.not_in_play }
 }

@@ -200,6 +200,21 @@ test "a remote that reconnects sees its own cards again" {
   })
 }
 
+test "a new game has forgotten the last one's keys" {
+  with_server(() => {
+    for request in ["DECK AS KH 2C", "LOAD AS KH 2C", "TEACH AS PILE KH 2C", "WAIT"] {
+      _ = send(request)
+    }
+
+    expect pick_up_all(1, 2) == ["AS", "KH", "2C"]
+    for request in ["END", "TEACH KH PILE AS 2C"] { _ = send(request) }
+    expect send("WAIT") == "OK playing hands=1 waiting=1 pile=2"
+    expect send("TAKE 1 walter-key") == "OK cards KH"
+    expect refusal_of("TAKE 1 seat-key-1") == "hand_taken"
+    expect send("DRAW draw-key-1") == "OK cards AS"
+  })
+}
+
 test "when two remotes reach for the same cards, only one gets them" {
   with_server(() => {
     for request in ["DECK AS*2", "LOAD AS*2", "SHUFFLE 1 1", "WAIT"] { _ = send(request) }

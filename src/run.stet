@@ -68,6 +68,7 @@ pub fn Run.feed(edit self) -> Outcome {
       and is_permutation(deal.dealt(), @deck)
       and @request.named.is_prefix_of(deal.dealt())
       and deal.hand_sizes == @request.hand_sizes
+      and deal.is_untouched()
   }
 
   // The exact deck is never turned away, and a report says just what would put the stack right.
