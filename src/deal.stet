@@ -130,10 +130,3 @@ pub fn Deal.pile_size(self) -> Size { @order.size - @hand_sizes.sum() - @draw_ke
 
 // Whether each hand has been picked up.
 pub fn Deal.taken(self) -> List<Bool> { @hand_keys.map(key => key is not none) }
-
-// Returns every card, when play is over.
-pub fn Deal.gather(self) -> List<Card> {
-  claim result == @dealt()
-
-  copy @order
-}

@@ -264,11 +264,12 @@ pub fn Machine.draw(edit self, key: PickupKey) -> Card {
   if edit @phase is :playing(deal) { deal.draw(key) } else { fail Refusal.not_in_play }
 }
 
-// The players put all of the cards back in the hopper.
+// The players put all of the cards back in the hopper. They go in the deck's order and not as they
+// were dealt, or losing the nth card in a jam would show who had held it.
 pub fn Machine.end_play(edit self) {
   claim succeeds == (old @phase is :playing(_))
-  claim if succeeds { @phase is :idle(_) }
+  claim if succeeds { @phase is :idle(hopper) and hopper == @deck }
 
-  :playing(deal) = @phase else fail Refusal.not_in_play
-  @phase = :idle(deal.gather())
+  if @phase is not :playing(_) { fail Refusal.not_in_play }
+  @phase = :idle(@deck)
 }

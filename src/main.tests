@@ -292,6 +292,27 @@ test "a card that's lost while clearing a jam is noticed" {
   })
 }
 
+test "losing a card after a game doesn't show who held it" {
+  with_server(() => {
+    var reports = List<Text>()
+    for hands in ["AS / KH", "KH / AS"] {
+      for request in ["UNLOAD", "DECK AS KH", "LOAD AS KH", "TEACH {hands}", "WAIT"] {
+        _ = send(request)
+      }
+
+      _ = pick_up("TAKE 1 mabel-key")
+      for request in ["END", "JAM HARD 0", "SHUFFLE 2 1", "WAIT", "CLEAR LOST"] {
+        expect send_on("snoop", request).starts_with("OK ")
+      }
+
+      reports.push(send_on("snoop", "WAIT"))
+    }
+
+    expect reports[0].starts_with("OK mismatch hopper=1 ")
+    expect reports[0] == reports[1]
+  })
+}
+
 test "a planned jam can be called off" {
   with_server(() => {
     for request in ["JAM", "JAM HARD", "JAM HARD -1", "JAM BIG 1", "CLEAR ALL"] {

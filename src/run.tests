@@ -22,7 +22,11 @@ expect outcome_of("AS AS KH", "AS KH KH") == mismatch("KH", "AS")
 test "the named cards come out in order" {
   request = Request { hand_sizes: [1, 2], named: parse("KH JK AS AS") }
   outcome = outcome_of(each("AS AS KH JK", "JK AS KH AS", "KH JK AS AS"), "AS*2 KH JK", request)
-  expect outcome is :dealt(deal) and deal.gather() == request.named
+  :dealt(dealt) = outcome else panic("the deck wasn't dealt")
+  var deal = copy dealt
+  hands = deal.take_hand(0, "mabel-key") + deal.take_hand(1, "walter-key")
+  expect hands + [deal.draw("first-key")] == request.named
+  expect deal.pile_size() == 0
 }
 
 test "progress counts every card of every pass" {
