@@ -2,10 +2,9 @@
 import net
 import shared_state
 import server/listener
-import ./cards { Card }
-import ./machine { Machine }
 import ./protocol { Command }
 import ./refusal { Refusal }
+import ./reply { carry_out }
 import ./state { Shared }
 import ./status
 
@@ -39,28 +38,15 @@ fn error_line(refusal: Refusal) -> Text { "ERR {refusal.name} {refusal.sentence}
 fn run_command(edit connection: listener.Connection, command: Command) -> Text {
   match command {
     :status => current_status()
-    :declare(deck) => operate((edit machine) => machine.declare(deck))
-    :load(stack) => operate((edit machine) => machine.load(stack))
-    :remove(unwanted) => operate((edit machine) => machine.remove(unwanted))
-    :unload => operate((edit machine) => machine.unload())
-    :deal(request) => operate((edit machine) => machine.start(request))
     :wait => {
       wait_while_running(edit connection)
       current_status()
     }
-    :stop => operate((edit machine) => machine.stop())
-    :plan_jam(jam) => operate((edit machine) => machine.plan_jam(jam))
-    :clear_jam => operate((edit machine) => machine.clear_jam())
-    :clear_jam_and_lose_card => operate((edit machine) => machine.clear_jam_and_lose_card())
-    :take_hand(seat, key) =>
-      cards_line(state.change((edit machine) => machine.take_hand(seat, key)))
-    :draw(key) => cards_line([state.change((edit machine) => machine.draw(key))])
-    :end_play => operate((edit machine) => machine.end_play())
+    else => state.change((edit machine) => carry_out(edit machine, command))
   }
 }
 
-fn cards_line(list: [Card]) -> Text { "cards {list.map(card => card.code()).join(" ")}" }
-
+// This only reads, so it doesn't pay for a draft of the machine.
 fn current_status() -> Text { shared_state.read(Shared, machine => status.line(machine)) }
 
 // Waits a second at a time, so as to notice a shutdown.
@@ -70,14 +56,6 @@ fn wait_while_running(edit connection: listener.Connection) {
     outcome = connection.wait_for(state.started_or_stopped, 1s, () => not state.is_running())
     if outcome is :condition_met or listener.is_draining() { return }
   }
-}
-
-// Changes the machine, and returns its new status.
-fn operate(action: pure fn(edit Machine) fails Refusal) -> Text {
-  state.change((edit machine) => {
-    action(edit machine)
-    status.line(machine)
-  })
 }
 
 pub fn send_goodbye(socket: net.Conn, reason: listener.EndReason) {
