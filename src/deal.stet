@@ -89,6 +89,12 @@ pub spec fn Deal.looks_like(self, other: Deal) -> Bool {
     and @hand_keys.map(key => key is none) == other.hand_keys.map(key => key is none)
 }
 
+// Whether a key holds the same seats, and the same place in the pile, in both deals.
+pub spec fn Deal.agrees_on(self, other: Deal, key: PickupKey) -> Bool {
+  @draw_keys.find(key) == other.draw_keys.find(key)
+    and every seat in 0..@hand_keys.size { @is_held_by(seat, key) == other.is_held_by(seat, key) }
+}
+
 pub fn Deal.new(order: [Card], hand_sizes: [Count]) -> Deal {
   proved require hand_sizes.sum() <= order.size
   claim result.dealt() == order and result.hand_sizes == hand_sizes and result.is_untouched()

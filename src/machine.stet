@@ -95,6 +95,19 @@ pub spec fn Machine.held(self) -> [Card] {
 
 pub spec fn Machine.is_between_deals(self) -> Bool { @phase is :idle(_) | :mismatch(_, _) }
 
+// Whether two machines are in play, and differ only in where the cards are, and in keys that aren't
+// among those `known`.
+pub spec fn Machine.plays_like(self, other: Machine, known: [PickupKey]) -> Bool {
+  @pocket_count == other.pocket_count
+    and @deck == other.deck
+    and @retries == other.retries
+    and @planned_jam == other.planned_jam
+    and @phase is :playing(deal)
+    and other.phase is :playing(alike)
+    and deal.looks_like(alike)
+    and every key in known { deal.agrees_on(alike, key) }
+}
+
 pub fn Machine.new(pocket_count: PocketCount) -> Machine { Machine { pocket_count } }
 
 pub fn Machine.is_running(self) -> Bool { @phase is :running(_) }

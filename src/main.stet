@@ -7,6 +7,7 @@ import shared_state
 import tasks
 import server/listener
 import ./machine { Machine }
+import ./secrecy
 import ./sorter { PocketCount }
 import ./state { Shared }
 import ./talk

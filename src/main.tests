@@ -183,8 +183,40 @@ test "during play, the cards can't be changed, dealt again or probed for" {
       expect refusal_of(request) == "in_play"
     }
 
+    // The refusal is the same whether the cards are in a hand, or aren't even in the deck.
+    held = pick_up("TAKE 1 walter-key").join(" ")
+    for named in [held, "AS", "AS*3", "AS / KH PILE JK"] {
+      expect refusal_of("TEACH {named}") == "in_play"
+    }
+
     expect refusal_of("TAKE 5 mabel-key") == "no_such_seat"
     expect refusal_of("TAKE 1 short") == "bad_key"
+  })
+}
+
+// Mabel takes the first hand and the top of the pile. Walter then tries every command, during the
+// game and after it, and these are his replies.
+fn replies_to_walter(teaching: Str, mabels_key: Str) -> List<Text> {
+  deck = "AS KH 2C 3D 4H JK"
+  for request in ["UNLOAD", "DECK {deck}", "LOAD {deck}", teaching, "WAIT"] { _ = send(request) }
+  for request in ["TAKE 1", "DRAW"] { _ = pick_up("{request} {mabels_key}") }
+
+  var probes = List<Text>()
+  for verb in ["DECK", "LOAD", "REMOVE", "TEACH", "TEACH 2C PILE"] {
+    for card in deck.words() { probes.push("{verb} {card}") }
+  }
+
+  probes.append(["STATUS", "WAIT", "UNLOAD", "SHUFFLE 1 1", "STOP", "CLEAR", "CLEAR LOST"])
+  for request in ["TAKE 1", "TAKE 2", "TAKE 3", "DRAW"] { probes.push("{request} walter-key") }
+  probes.append(["JAM HARD 0", "END", "SHUFFLE 1 1", "WAIT", "CLEAR LOST", "WAIT"])
+  probes.map(probe => send_on("walter", probe))
+}
+
+test "nothing that a player is told depends on another's cards or key" {
+  with_server(() => {
+    replies = replies_to_walter("TEACH AS / 2C PILE KH 3D 4H JK", "mabel-key")
+    expect replies.filter(reply => reply.starts_with("OK cards")) == ["OK cards 2C", "OK cards 3D"]
+    expect replies_to_walter("TEACH JK / 2C PILE 4H 3D AS KH", "another-key") == replies
   })
 }
 

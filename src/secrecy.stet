@@ -1,0 +1,47 @@
+// Proves that no reply during play gives away a card that its caller doesn't hold. Nothing calls
+// this code, and main.stet imports it so that it's proved.
+import ./deal { PickupKey }
+import ./machine { Machine }
+import ./protocol { Command }
+import ./refusal { Refusal }
+import ./reply
+
+type Outcome = replied(Text) | refused(Refusal)
+
+// **Secrecy.** Two games may differ in where every card is, and in the keys that aren't `known`.
+// Any command gets the same reply or the same refusal in both, unless it picks up cards that
+// differ. Afterwards the games still look alike, so the same goes for each later command. Once
+// they've ended, nothing is left of the difference.
+pub fn replies_hide_the_cards(
+  edit one: Machine,
+  edit other: Machine,
+  known: [PickupKey],
+  command: Command,
+) -> ProofOnly<Bool> fails nothing {
+  proved require one.plays_like(other, known)
+  proved require if command is :take_hand(_, key) | :draw(key) { known.has(key) }
+  claim result
+  claim if command is :end_play { identical(one, other) } else { one.plays_like(other, known) }
+
+  first = outcome_of(edit one, command)
+  second = outcome_of(edit other, command)
+  proof_only(
+    first == second
+      or (first is :replied(_) and second is :replied(_) and own_cards_differ(one, other, command))
+  )
+}
+
+fn outcome_of(edit machine: Machine, command: Command) -> Outcome {
+  :replied(reply.carry_out(edit machine, command) catch refusal { return :refused(refusal) })
+}
+
+// Whether the command has picked up different cards in the two games.
+spec fn own_cards_differ(one: Machine, other: Machine, command: Command) -> Bool {
+  one.phase is :playing(deal) and other.phase is :playing(alike) and match command {
+    :take_hand(seat, key) => deal.is_held_by(seat, key)
+      and alike.is_held_by(seat, key)
+      and deal.hand(seat) != alike.hand(seat)
+    :draw(key) => deal.drawn_by(key) != alike.drawn_by(key)
+    else => false
+  }
+}
