@@ -52,6 +52,11 @@ pub type Machine {
     if old @phase is :running(_) { @phase == old @phase }
   }
 
+  // No jam comes unless one is planned.
+  claim every method except [plan_jam] {
+    if old @planned_jam is none { @planned_jam is none }
+  }
+
   // A jam stays until it's cleared.
   claim every method except [clear_jam, clear_jam_and_lose_card] {
     if old @phase is :jammed(_, _) { @phase == old @phase }
@@ -94,6 +99,16 @@ pub spec fn Machine.held(self) -> [Card] {
 }
 
 pub spec fn Machine.is_between_deals(self) -> Bool { @phase is :idle(_) | :mismatch(_, _) }
+
+// Whether the machine is running with exactly the deck, and has that many cards still to move.
+pub spec fn Machine.will_deal_in(self, moves: Int) -> Bool {
+  @phase is :running(run) and is_permutation(run.held(), @deck) and run.feeds_left() == moves
+}
+
+// Each card is moved once in each pass that the status promises.
+pub spec fn Machine.moves_per_deal(self) -> Int {
+  @deck.size * (sorter.passes_after(1, @deck.size, @pocket_count) + 3)
+}
 
 // Whether two machines are in play, and differ only in where the cards are, and in keys that aren't
 // among those `known`.
@@ -169,6 +184,7 @@ pub fn Machine.declare(edit self, deck: [Card]) {
 pub fn Machine.start(edit self, request: Request) {
   claim succeeds == ((old self).is_between_deals() and request.fits(@deck))
   claim if succeeds { @phase is :running(run) and run.request == request }
+  claim if succeeds and is_permutation(@held(), @deck) { @will_deal_in(@moves_per_deal()) }
 
   hopper = @hopper()
   request.check_fits(@deck)
@@ -186,6 +202,21 @@ pub fn Machine.tick(edit self) {
         and deal.hand_sizes == before.request.hand_sizes
       :mismatch(_, _) => not is_permutation(before.held(), @deck)
       :idle(_) => false
+    }
+  }
+
+  // **A complete deck gets dealt.** Each tick brings play one move nearer, unless a jam is due.
+  // That jam happens only once, and a soft one doesn't set the deal back.
+  claim if old @phase is :running(before) and is_permutation(before.held(), @deck) {
+    if old @planned_jam is some(jam) and jam.after == 0 {
+      @planned_jam is none and match jam.kind {
+        :soft => @phase == old @phase
+        :hard => @phase is :jammed(_, _)
+      }
+    } else if before.feeds_left() > 1 {
+      @will_deal_in(before.feeds_left() - 1)
+    } else {
+      @phase is :playing(_)
     }
   }
 
@@ -233,6 +264,7 @@ fn count_down(edit planned: PlannedJam?) -> JamKind? {
 // deal begins again from the reading, and whatever is left to chance is shuffled afresh.
 pub fn Machine.clear_jam(edit self) {
   claim succeeds == (old @phase is :jammed(_, _))
+  claim if succeeds and is_permutation(@held(), @deck) { @will_deal_in(@moves_per_deal()) }
   claim if old @phase is :jammed(before, _) {
     @phase is :running(run) and run.request == before.request
   }

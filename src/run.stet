@@ -36,6 +36,18 @@ pub spec fn Run.held(self) -> [Card] {
   }
 }
 
+// How many more feeds it takes to deal the cards, if they're the deck.
+pub spec fn Run.feeds_left(self) -> Int {
+  claim result >= 1
+
+  match @stage {
+    :reading(stack, fed) =>
+      stack.size - fed + @deck.size * (sorter.passes_after(1, @deck.size, @pocket_count) + 2)
+    :sorting(sorter) => sorter.feeds_left() + @deck.size
+    :delivering(order, fed) => order.size - fed
+  }
+}
+
 // How a stack differs from the deck. A card is listed once for each copy.
 pub data Mismatch { missing: List<Card>, extra: List<Card> }
 
@@ -44,6 +56,8 @@ pub type Outcome = unfinished | mismatch(Mismatch) | dealt(Deal)
 pub fn Run.new(stack: [Card], deck: [Card], request: Request, pocket_count: PocketCount) -> Run {
   proved require request.fits(deck) and not deck.is_empty()
   claim result.held() == stack and result.deck == deck and result.request == request
+  claim result.feeds_left()
+    == stack.size + deck.size * (sorter.pass_count(deck.size, pocket_count) + 1)
 
   Run { deck: copy deck, request, pocket_count, stage: :reading(copy stack, 0) }
 }
@@ -61,6 +75,10 @@ pub fn Run.next_card(self) -> Card? {
 // Moves one card.
 pub fn Run.feed(edit self) -> Outcome {
   claim is_permutation(@held(), old @held()) and @deck == old @deck and @request == old @request
+
+  // Each feed brings the deal one nearer, and the last one ends it.
+  claim if result is :unfinished { @feeds_left() == old @feeds_left() - 1 }
+  claim if result is :dealt(_) { old @feeds_left() == 1 }
 
   // Only the exact deck is dealt, and it comes out as it was asked for.
   claim if result is :dealt(deal) {

@@ -45,10 +45,33 @@ spec fn sorted_below(items: [Tracked], limit: Int) -> Bool {
   }
 }
 
+// How many more passes follow the one whose digit is worth `digit_value`.
+pub spec fn passes_after(digit_value: Int, card_count: Int, pocket_count: Int) -> Int {
+  require digit_value >= 1 and pocket_count >= 2
+  decreases max(card_count - digit_value, 0)
+  claim result >= 0
+
+  next = digit_value * pocket_count
+  if next < card_count { 1 + passes_after(next, card_count, pocket_count) } else { 0 }
+}
+
+pub spec fn Sorter.feeds_left(self) -> Int {
+  claim result >= 1
+
+  @hopper.size + @order.size * passes_after(@digit_value, @order.size, @pockets.size)
+}
+
 // How many passes it takes to sort that many cards.
 pub fn pass_count(card_count: Size, pocket_count: PocketCount) -> Size {
+  claim result == 1 + passes_after(1, card_count, pocket_count)
+
   var passes = 1, reach = Int(pocket_count)
   while reach < card_count {
+    invariant reach >= 2 and passes < reach
+    invariant 1 + passes_after(1, card_count, pocket_count)
+      == passes
+        + if reach < card_count { 1 + passes_after(reach, card_count, pocket_count) } else { 0 }
+
     passes += 1
     reach *= pocket_count
   }
@@ -59,6 +82,7 @@ pub fn pass_count(card_count: Size, pocket_count: PocketCount) -> Size {
 pub fn Sorter.new(stack: [Card], order: [Card], pocket_count: PocketCount) -> Sorter {
   proved require is_permutation(stack, order) and not stack.is_empty()
   claim result.order == order
+  claim result.feeds_left() == order.size * (1 + passes_after(1, order.size, pocket_count))
 
   Sorter {
     order: copy order,
@@ -91,6 +115,7 @@ pub fn Sorter.feed(edit self) -> List<Card>? {
   // **Order.** The passes end with the order that was asked for, whatever order went in.
   claim if result is some(stack) { stack == @order }
   claim @order == old @order
+  claim old @feeds_left() == 1 + if result is none { @feeds_left() } else { 0 }
 
   item = @hopper.remove(0)
   digit = item.place / @digit_value % @pockets.size
