@@ -100,6 +100,8 @@ pub spec fn Machine.held(self) -> [Card] {
 
 pub spec fn Machine.is_between_deals(self) -> Bool { @phase is :idle(_) | :mismatch(_, _) }
 
+pub spec fn Machine.has_planned_jam(self) -> Bool { @planned_jam is not none }
+
 // Whether the machine is running with exactly the deck, and has that many cards still to move.
 pub spec fn Machine.will_deal_in(self, moves: Int) -> Bool {
   @phase is :running(run) and is_permutation(run.held(), @deck) and run.feeds_left() == moves

@@ -6,6 +6,7 @@ import net
 import shared_state
 import tasks
 import server/listener
+import ./completion
 import ./machine { Machine }
 import ./secrecy
 import ./sorter { PocketCount }
