@@ -36,6 +36,8 @@ pub fn Card.code(self) -> Text {
   }
 }
 
+pub type Deck = List<Card> where not it.is_empty()
+
 // The 52 cards of one pack, without jokers.
 pub const pack: List<Card> =
   Suit.all.flat_map(suit => Rank.all.map(rank => Card.suited(rank, suit)))

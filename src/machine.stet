@@ -196,6 +196,8 @@ pub fn Machine.start(edit self, request: Request) {
 
 // Moves one card, if the machine is running.
 pub fn Machine.tick(edit self) {
+  claim never panics except [count_retry]
+
   // **Order.** A run keeps its request to the end, and then deals what was asked for.
   claim if old @phase is :running(before) {
     match @phase {
@@ -225,7 +227,7 @@ pub fn Machine.tick(edit self) {
   if edit @phase is :running(run) {
     if run.next_card() is some(card) and count_down(edit @planned_jam) is some(kind) {
       match kind {
-        :soft => @retries += 1
+        :soft => count_retry(edit @retries)
         :hard => @phase = :jammed(run, card)
       }
 
@@ -261,6 +263,9 @@ fn count_down(edit planned: PlannedJam?) -> JamKind? {
   jam.after -= 1
   none
 }
+
+// This could overflow only after 2^56 soft jams in one deal.
+fn count_retry(edit retries: Size) { retries += 1 }
 
 // A person has had their hands in the machine, and may have seen, moved or dropped a card. So the
 // deal begins again from the reading, and whatever is left to chance is shuffled afresh.

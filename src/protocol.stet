@@ -1,5 +1,5 @@
 // Parses a line into a command. README.md describes each one.
-import ./cards { Card, max_cards }
+import ./cards { Card, Deck, max_cards }
 import ./deal { PickupKey }
 import ./machine { JamKind, PlannedJam }
 import ./refusal { Refusal }
@@ -7,7 +7,7 @@ import ./request { Count, Hand, Request }
 
 pub type Command =
   | status
-  | declare(List<Card>)
+  | declare(Deck)
   | load(List<Card>)
   | remove(List<Card>)
   | unload
@@ -22,6 +22,8 @@ pub type Command =
   | end_play
 
 pub fn parse(line: [u8]) -> Command {
+  claim never panics
+
   text = line.utf8() else fail Refusal.unknown_command
   words = text.words().list()
   verb = words.first() else fail Refusal.unknown_command

@@ -5,6 +5,8 @@ import ./protocol { Command }
 import ./status
 
 pub fn carry_out(edit machine: Machine, command: Command) -> Text {
+  claim never panics
+
   // Only END ends a game.
   claim if old machine.phase is :playing(before) and command is not :end_play {
     machine.phase is :playing(deal) and deal.follows(before)

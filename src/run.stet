@@ -19,7 +19,7 @@ pub type Run {
   claim @request.fits(@deck) and not @deck.is_empty()
   claim match @stage {
     :reading(stack, fed) => fed < stack.size or fed == 0
-    :sorting(sorter) => is_wanted(sorter.order, @deck, @request)
+    :sorting(sorter) => is_wanted(sorter.order, @deck, @request) and sorter.is_under_way()
     :delivering(order, fed) => is_wanted(order, @deck, @request) and fed < order.size
   }
 

@@ -22,6 +22,7 @@ pub type Sorter {
   pockets: List<List<Tracked>>,
 }
   claim 2 <= @pockets.size <= 16 and @digit_value >= 1 and not @hopper.is_empty()
+  claim @pass < @digit_value
 
   // No card is lost or doubled.
   claim is_permutation(joined(@pockets) + @hopper, numbered(@order))
@@ -55,6 +56,8 @@ pub spec fn passes_after(digit_value: Int, card_count: Int, pocket_count: Int) -
   if next < card_count { 1 + passes_after(next, card_count, pocket_count) } else { 0 }
 }
 
+pub spec fn Sorter.is_under_way(self) -> Bool { @digit_value == 1 or @digit_value < @order.size }
+
 pub spec fn Sorter.feeds_left(self) -> Int {
   claim result >= 1
 
@@ -81,7 +84,7 @@ pub fn pass_count(card_count: Size, pocket_count: PocketCount) -> Size {
 
 pub fn Sorter.new(stack: [Card], order: [Card], pocket_count: PocketCount) -> Sorter {
   proved require is_permutation(stack, order) and not stack.is_empty()
-  claim result.order == order
+  claim result.order == order and result.is_under_way()
   claim result.feeds_left() == order.size * (1 + passes_after(1, order.size, pocket_count))
 
   Sorter {
@@ -96,12 +99,16 @@ fn assign_places(stack: [Card], order: [Card]) -> List<Tracked> {
   proved require is_permutation(stack, order)
   claim is_permutation(result, numbered(order))
   claim result.map(item => item.card) == stack
+  claim never panics
 
   var open = List.filled_by(order.size, place => Tracked { card: order[place], place })
   var assigned = List<Tracked>()
-  for card in stack {
+  prove open.map(item => item.card) == order
+  for done, card in stack {
     invariant is_permutation(assigned + open, numbered(order))
+    invariant is_permutation(open.map(item => item.card), stack[done..])
 
+    prove open.map(item => item.card).has(card)
     at = open.find_where(item => item.card == card) else panic("the order has every card")
     assigned.push(open.remove(at))
   }
@@ -112,6 +119,9 @@ fn assign_places(stack: [Card], order: [Card]) -> List<Tracked> {
 // Feeds one card to its pocket. After the last card of the last pass, it returns the sorted stack,
 // and the sorter is no longer needed.
 pub fn Sorter.feed(edit self) -> List<Card>? {
+  proved require @is_under_way()
+  claim if result is none { @is_under_way() }
+
   // **Order.** The passes end with the order that was asked for, whatever order went in.
   claim if result is some(stack) { stack == @order }
   claim @order == old @order
