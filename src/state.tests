@@ -1,0 +1,38 @@
+import sim
+import system { FakeLog }
+import ./cards
+import ./request { Request }
+
+// No input makes a move panic, so this stands in for a bug. It spoils any deal that needs a
+// shuffle.
+shared type BrokenRandom {}
+
+BrokenRandom is Random {
+  fn below(self, _n: Int) -> Int { panic("no random numbers") }
+
+  fn bytes(self, _n: Int) -> List<u8> { panic("no random bytes") }
+}
+
+fn deal_and_wait(request: Request) {
+  change((edit machine) => machine.start(request))
+  expect started_or_stopped.wait_until(1m, () => not is_running())
+}
+
+test "a panic stops only its own deal, which is logged and gives back every card"
+    with Shared = shared_state.new(Machine(4)), Random = BrokenRandom {}, Log = FakeLog.new() {
+  sim.allow_panics(1)
+  tasks.cancel_when(
+    () => {
+      change((edit machine) => machine.load(cards.canasta))
+      deal_and_wait(Request.shuffle(4, 11))
+      expect shared_state.read(Shared, machine => machine.phase == :idle(cards.canasta))
+
+      // This names every card, so the motor has no need of random numbers.
+      order = cards.canasta.reversed()
+      deal_and_wait(Request.teaching([order], []))
+      expect change((edit machine) => machine.take_hand(0, "mabel-key")) == order
+    },
+    () => run_motor(20ms),
+  )
+  expect Log.lines.count(line => line.contains("a deal was stopped by a bug")) == 1
+}
