@@ -1,3 +1,5 @@
+import ./dice { Dice }
+
 fn parse(text: Str) -> List<Card> { cards.parse_list(text.words().list()) }
 
 fn Machine.run_until_stopped(edit self) {
@@ -31,6 +33,61 @@ test "losing the only card leaves a mismatch, and an empty hopper can't jam" {
   machine.plan_jam(PlannedJam { kind: :hard, after: 0 })
   machine.run_until_stopped()
   expect machine.phase == :mismatch([], Mismatch { missing: parse("AS"), extra: [] })
+}
+
+// ## Fairness
+
+// A machine that's about to shuffle all of its cards into one hand.
+fn shuffling(deck: Str, stack: Str, pocket_count: PocketCount = 2) -> Machine {
+  var machine = Machine(pocket_count)
+  machine.declare(parse(deck))
+  machine.load(parse(stack))
+  machine.start(Request.shuffle(1, machine.deck.size))
+  machine
+}
+
+// Finishes the deal with one sequence of random numbers, and returns the hand.
+fn hand_from(take machine: Machine, number: Size) -> List<Card> {
+  with Random = Dice { number } { machine.run_until_stopped() }
+  machine.take_hand(0, "mabel-key")
+}
+
+test "a whole deal gives each order equally often, however the cards were stacked" {
+  (deck, stack, orders) = each(
+    ("AS 2S 3S 4S", "AS 2S 3S 4S", 24),
+    ("AS 2S 3S 4S", "4S 3S 2S AS", 24),
+    ("AS 2S 3S 4S", "3S AS 4S 2S", 24),
+    ("AS AS KH JK", "AS JK KH AS", 12),
+    ("AS AS JK JK", "JK AS JK AS", 6),
+  )
+  machine = shuffling(deck, stack, each(2, 3, 16))
+  var times = Map<List<Card>, Int>()
+  for number in 0..24 {
+    hand = hand_from(machine, number)
+    expect hand == hand_from(shuffling(deck, deck), number)
+    times.increment(hand)
+  }
+
+  expect times.values() == List.filled(orders, 24 / orders)
+}
+
+test "wherever it jammed, a deal that begins again owes nothing to its first shuffle" {
+  deck = "AS 2S 3S 4S"
+  var machine = shuffling(deck, deck)
+
+  // There are four passes of four cards.
+  machine.plan_jam(PlannedJam { kind: :hard, after: each(0..16) })
+  with Random = Dice { number: each(0, 17) } { machine.run_until_stopped() }
+  machine.clear_jam()
+  for number in 0..24 {
+    expect hand_from(machine, number) == hand_from(shuffling(deck, deck), number)
+  }
+}
+
+test "a canasta deal draws a random number for every place" {
+  var machine = shuffling("CANASTA", "JK*4 PACK*2")
+  machine.run_until_stopped()
+  expect Random.below.calls.map(call => call.args.n) == List.filled_by(108, done => 108 - done)
 }
 
 // ## Any sequence of buttons

@@ -1,3 +1,5 @@
+import ./dice { Dice }
+
 fn parse(text: Str) -> List<Card> { cards.parse_list(text.words().list()) }
 
 test "the hands may use the whole deck, but no more" {
@@ -10,19 +12,6 @@ test "a card can be named only as often as the deck has it" {
   Request { hand_sizes: [2], named: parse("AS AS") }.check_fits(cards.canasta)
   three = Request { hand_sizes: [3], named: parse("AS AS AS") }
   expect three.check_fits(cards.canasta) fails :not_in_deck
-}
-
-// Gives each possible sequence of random numbers in turn, as `number` counts up.
-type Dice { number: Size }
-
-Dice is Random {
-  fn below(edit self, n: Int) -> Int {
-    roll = @number % n
-    @number /= n
-    roll
-  }
-
-  fn bytes(self, _n: Int) -> List<u8> { panic("a shuffle doesn't use this") }
 }
 
 test "each order of the unnamed cards comes from exactly one sequence of random numbers" {
