@@ -185,7 +185,10 @@ pub fn Machine.declare(edit self, deck: [Card]) {
 
 pub fn Machine.start(edit self, request: Request) {
   claim succeeds == ((old self).is_between_deals() and request.fits(@deck))
-  claim if succeeds { @phase is :running(run) and run.request == request }
+  claim if succeeds {
+    @phase is :running(run) and run.request == request and run.is_reading()
+  }
+
   claim if succeeds and is_permutation(@held(), @deck) { @will_deal_in(@moves_per_deal()) }
 
   hopper = @hopper()
@@ -204,6 +207,7 @@ pub fn Machine.tick(edit self) {
       :running(run) | :jammed(run, _) => run.request == before.request
       :playing(deal) => before.request.named.is_prefix_of(deal.dealt())
         and deal.hand_sizes == before.request.hand_sizes
+        and deal.dealt() == before.held()
       :mismatch(_, _) => not is_permutation(before.held(), @deck)
       :idle(_) => false
     }
@@ -273,7 +277,7 @@ pub fn Machine.clear_jam(edit self) {
   claim succeeds == (old @phase is :jammed(_, _))
   claim if succeeds and is_permutation(@held(), @deck) { @will_deal_in(@moves_per_deal()) }
   claim if old @phase is :jammed(before, _) {
-    @phase is :running(run) and run.request == before.request
+    @phase is :running(run) and run.request == before.request and run.is_reading()
   }
 
   :jammed(run, _) = @phase else fail Refusal.not_jammed
@@ -287,7 +291,7 @@ pub fn Machine.clear_jam_and_lose_card(edit self) {
 
   claim succeeds == (old @phase is :jammed(_, _))
   claim if old @phase is :jammed(before, _) {
-    @phase is :running(run) and run.request == before.request
+    @phase is :running(run) and run.request == before.request and run.is_reading()
   }
 
   :jammed(run, stuck) = @phase else fail Refusal.not_jammed

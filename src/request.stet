@@ -1,6 +1,7 @@
 // What a caller asks to have dealt, and the order of cards that gives it. An order has the first
 // hand, then the second and so on, and then the draw pile from the top down.
 import ./cards { Card, max_cards }
+import ./fairness
 import ./refusal { Refusal }
 
 pub type Count = Int where 1 <= it <= max_cards
@@ -59,6 +60,7 @@ pub fn Request.choose_order(self, deck: [Card]) -> List<Card> {
   proved require @fits(deck)
   claim is_permutation(result, deck)
   claim @named.is_prefix_of(result)
+  claim is_shuffled(result[@named.size..], cards.without(deck, @named), rolls())
 
   var rest = cards.without(deck, @named)
   shuffle(edit rest)
@@ -69,6 +71,27 @@ pub fn Request.choose_order(self, deck: [Card]) -> List<Card> {
 // of a deck, and a player could work out its seed from their own hand.
 fn shuffle(edit stack: List<Card>) {
   claim is_permutation(stack, old stack)
+  claim is_shuffled(stack, old stack, rolls())
 
-  for last in reverse 0..stack.size { stack.swap(last, Random.below(last + 1)) }
+  // Each roll is out of all the places that are left.
+  claim before Random.below(limit) { limit == old stack.size - Random.below.calls.size }
+
+  for last in reverse 0..stack.size {
+    invariant rolls().size == stack.size - last and fairness.are_rolls(stack.size, rolls())
+    invariant every at, source in fairness.sources(stack.size, rolls()) {
+      stack[at] == (old stack)[source]
+    }
+
+    stack.swap(last, Random.below(last + 1))
+  }
+}
+
+// The random numbers that this call has drawn.
+spec fn rolls() -> [Int] { Random.below.calls.map(call => call.result else 0) }
+
+spec fn is_shuffled(after: [Card], before: [Card], rolled: [Int]) -> Bool {
+  after.size == before.size
+    and rolled.size == before.size
+    and fairness.are_rolls(before.size, rolled)
+    and every at, source in fairness.sources(before.size, rolled) { after[at] == before[source] }
 }

@@ -36,6 +36,9 @@ pub spec fn Run.held(self) -> [Card] {
   }
 }
 
+// Until it has read every card, a run has no order.
+pub spec fn Run.is_reading(self) -> Bool { @stage is :reading(_, _) }
+
 // How many more feeds it takes to deal the cards, if they're the deck.
 pub spec fn Run.feeds_left(self) -> Int {
   claim result >= 1
@@ -75,6 +78,17 @@ pub fn Run.next_card(self) -> Card? {
 // Moves one card.
 pub fn Run.feed(edit self) -> Outcome {
   claim is_permutation(@held(), old @held()) and @deck == old @deck and @request == old @request
+
+  // The order is chosen once, when the reading ends, and just that order is dealt.
+  claim Request.choose_order.calls.size <= 1
+  claim if old @is_reading() and not @is_reading() {
+    any Request.choose_order(asked, deck) returned order {
+      asked == @request and deck == @deck and order == @held()
+    }
+  }
+
+  claim if not old @is_reading() { not @is_reading() and @held() == old @held() }
+  claim if result is :dealt(deal) { not @is_reading() and deal.dealt() == @held() }
 
   // Each feed brings the deal one nearer, and the last one ends it.
   claim if result is :unfinished { @feeds_left() == old @feeds_left() - 1 }
