@@ -1,8 +1,9 @@
 // Proves that a complete deck gets dealt, by driving the machine as the motor and a helper would.
 // Nothing calls this code, and main.stet imports it so that it's proved.
 import cost
+import ./cards { Card }
 import ./machine { Machine }
-import ./request { Request }
+import ./request { Hand, Request }
 
 // **Completion.** From any point in a deal of exactly the deck, with any jam planned, play begins
 // with all that was asked for. All it takes is that a hard jam is cleared.
@@ -26,6 +27,17 @@ pub fn complete_deck_is_dealt(edit machine: Machine, request: Request) -> ProofO
   }
 
   proof_only(has_dealt(machine, request))
+}
+
+// After a teaching deal, each seat has the hand that was written for it, and the pile begins as
+// asked.
+pub proof fn taught_cards_are_in_place(machine: Machine, hands: [Hand], pile_top: [Card]) {
+  claim if Request.teaching(hands, pile_top) returns request and has_dealt(machine, request) {
+    machine.phase is :playing(deal)
+      and deal.hand_sizes.size == hands.size
+      and pile_top.is_prefix_of(deal.dealt()[deal.hand_sizes.sum()..])
+      and every seat, hand in hands { deal.hand(seat) == hand }
+  }
 }
 
 spec fn is_dealing(machine: Machine, request: Request) -> Bool {

@@ -7,11 +7,18 @@ import shared_state
 import tasks
 import server/listener
 import ./completion
+import ./deal { Deal }
 import ./machine { Machine }
+import ./reply
 import ./secrecy
 import ./sorter { PocketCount }
 import ./state { Shared }
 import ./talk
+
+// Only a command gives out cards or ends a game, so nothing gets round the proofs about commands.
+claim never uses Deal.take_hand except [reply.carry_out]
+claim never uses Deal.draw except [reply.carry_out]
+claim never uses Machine.end_play except [reply.carry_out]
 
 // Simulates a card dealing machine.
 data Options is cli.Cli {
