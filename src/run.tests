@@ -1,6 +1,12 @@
+import ./refusal { Refusal }
+
 fn parse(text: Str) -> List<Card> { cards.parse_list(text.words().list()) }
 
 fn outcome_of(stack: Str, deck: Str, request: Request = Request.shuffle(1, 1)) -> Outcome {
+  // A run needs these, and `--coverage` calls this helper with inputs of its own.
+  if parse(deck).is_empty() { fail Refusal.bad_arguments }
+  request.check_fits(parse(deck))
+
   var run = Run(parse(stack), parse(deck), request, 2)
   loop {
     outcome = run.feed()

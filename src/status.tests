@@ -22,3 +22,14 @@ test "the progress of a deal says nothing about its order" (seed: u32) {
   rng.shuffle(edit order)
   expect lines_while_dealing(stack, order) == lines_while_dealing(stack, stack)
 }
+
+test "a mismatch's list reads back as the same cards, whatever their order" (list: List<Card>) {
+  if list.is_empty() {
+    expect tally(list) == "-"
+    return
+  }
+
+  read_back = cards.parse_list(tally(list).split(',').list())
+  expect read_back.map(card => card.code()).sorted() == list.map(card => card.code()).sorted()
+  expect tally(list.reversed()) == tally(list)
+}
