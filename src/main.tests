@@ -356,6 +356,52 @@ test "a planned jam can be called off" {
   })
 }
 
+test "a new jam replaces the planned one, and waits through later deals" {
+  with_server(() => {
+    // Each of these deals moves six cards.
+    for request in ["DECK AS KH", "LOAD AS KH", "JAM HARD 0", "JAM HARD 9", "SHUFFLE 1 1"] {
+      _ = send(request)
+    }
+
+    expect send("WAIT") == "OK playing hands=1 waiting=1 pile=1"
+    for request in ["END", "SHUFFLE 1 1"] { _ = send(request) }
+    expect send("WAIT") == "OK jammed pass=2/3 fed=1/2 retries=0"
+  })
+}
+
+test "retries are counted through a CLEAR, and afresh in the next deal" {
+  with_server(() => {
+    for request in ["LOAD CANASTA", "JAM SOFT 0", "SHUFFLE 4 11"] { _ = send(request) }
+    wait(1s)
+    for request in ["JAM HARD 0", "WAIT"] { _ = send(request) }
+    expect send("CLEAR") == "OK reading pass=1/6 fed=0/108 retries=1"
+    _ = send("STOP")
+    expect send("SHUFFLE 4 11") == "OK reading pass=1/6 fed=0/108 retries=0"
+  })
+}
+
+test "a WAIT is answered after a minute, and the deal carries on" {
+  scenarios.run(main, settings: ["--listen", "127.0.0.1:8090", "--card-time", "7s"], () => {
+    for request in ["DECK AS*4", "LOAD AS*4", "SHUFFLE 1 1"] { _ = send(request) }
+    expect write_bytes("remote", "WAIT\n", 2m).bytes()
+      == "OK delivering pass=3/3 fed=0/4 retries=0\n"
+    expect send("WAIT") == "OK playing hands=1 waiting=1 pile=3"
+  })
+}
+
+test "a connection that's silent or stalled is closed, and the game goes on" {
+  with_server(() => {
+    deal_canasta()
+    expect not write_bytes("stalled", "END", 25s).is_closed()
+    expect write_bytes("stalled", "", 10s).is_closed()
+    wait(230m)
+    expect not write_bytes("remote", "", 1s).is_closed()
+    wait(20m)
+    expect write_bytes("remote", "", 1s).is_closed()
+    expect send_on("other", "STATUS") == "OK playing hands=11,11,11,11 waiting=1,2,3,4 pile=64"
+  })
+}
+
 test "a shutdown answers a remote that's waiting, and doesn't wait for the deal" {
   with_server(() => {
     _ = send("LOAD CANASTA")
