@@ -70,7 +70,6 @@ pub fn pass_count(card_count: Size, pocket_count: PocketCount) -> Size {
 
   var passes = 1, reach = Int(pocket_count)
   while reach < card_count {
-    invariant reach >= 2 and passes < reach
     invariant 1 + passes_after(1, card_count, pocket_count)
       == passes
         + if reach < card_count { 1 + passes_after(reach, card_count, pocket_count) } else { 0 }
@@ -177,8 +176,6 @@ fn empty_pockets(edit pockets: List<List<Tracked>>, digit_value: Size) -> List<T
 pub fn Sorter.next_card(self) -> Card {
   claim @order.has(result)
 
-  prove (joined(@pockets) + @hopper).has(@hopper[0])
-  prove numbered(@order).has(@hopper[0])
   @hopper[0].card
 }
 
