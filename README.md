@@ -86,17 +86,22 @@ A card is a rank (`A`, `2` to `10`, `J`, `Q`, `K`) and a suit (`C`, `D`, `H`, `S
 A refusal is `ERR name sentence`, and changes nothing. The sentence is for the remote to show, and [src/refusal.stet](src/refusal.stet) lists them all. The connection is closed after `unknown_command`, `line_too_long` and `server_full`.
 
 ## What's proved
-These hold for the machine itself, for every deck, stack and number of pockets.
-- No hand or card is given out until the stack is exactly the declared deck, counting duplicates. The exact deck is never reported as a mismatch.
-- The passes through the pockets end with a prepared deal's hands, and the top of its pile, in the order that was asked for, whatever order went in.
-- During play, the status line is the same whichever cards were dealt.
-- Sorting, stopping, jamming, `CLEAR` and `END` never lose or double a card.
-- A hand goes to the first key that asks for it and to no other, and a key that has drawn only ever shows that card.
+These hold for every deck, stack and number of pockets. They start from a command that has been parsed, and stop at the text of its reply or the name of its refusal.
+- **Release.** No hand or card is given out until the stack is exactly the declared deck, counting duplicates. The exact deck is never reported as a mismatch.
+- **Order.** A prepared deal gives each seat its hand, and the pile its top cards, in the order that was asked for, whatever order went in.
+- **Secrecy.** During play, every reply and refusal is the same wherever the cards are and whatever keys the others used, apart from the cards that the caller's own key picks up. After `END`, the machine keeps no trace of the order. This says nothing about how long a reply takes, or about a caller who guesses a key.
+- **No card goes astray.** `LOAD` and `REMOVE` add or take just the cards that they name, `UNLOAD` takes them all, and `CLEAR LOST` loses one copy of the stuck card. Nothing else loses or doubles a card, and a refused command changes nothing.
+- **Completion.** Between deals, a request that fits the deck is accepted. If the stack is the deck, it's dealt in the planned number of moves, counted from the start or the last `CLEAR`. That supposes that the motor keeps running, the system supplies random numbers, a hard jam gets a plain `CLEAR`, and nobody stops the deal or keeps planning jams.
+- **Picking up.** A game begins with nothing taken or drawn, and only `END` ends it. A hand goes to the first key that asks for it and to no other. A new key draws the top card, and only ever draws that one. Neither command picks up anything else.
+- **Fairness.** Each arrangement of the unnamed cards comes from exactly one sequence of the system's random numbers, which are trusted to be uniform. The order is chosen from the deck and not the stack, when the reading ends, and the passes deliver just that order. `CLEAR` goes back to the reading.
+- **No panics.** Parsing a line, carrying out a command and moving a card never panic, short of running out of memory or having 2^56 soft jams in one deal.
 
 ## What's only tested
-- That a deal always finishes, in the planned number of passes, and that nothing panics on the way.
-- That a shuffle is fair: for five cards, each order comes from exactly one sequence of the system's random numbers.
-- That the status says nothing about the order before play begins.
-- Which card `CLEAR LOST` loses.
-- Reading requests, passing each to the machine, and writing replies, including the lists in a mismatch.
+- That a line is parsed as the command that it spells, and that its reply is sent.
+- The wording of the status and of the cards, including the lists in a mismatch, and which refusal is given.
+- That the motor runs whenever there's a deal, and that if a move did panic, it would log that, put the cards back and carry on.
+- That the proved parts of a shuffle add up to a fair deal, from different stacks and after a jam at any card. That's tried with every sequence of random numbers for four cards.
+- That the progress of a deal says nothing about its order. `CLEAR LOST` is left out, since the mismatch that follows names the lost card.
 - Timing, several remotes at once, and shutting down.
+
+Nothing checks the `server_full` reply, or the exit code when the port is taken.
