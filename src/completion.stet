@@ -1,23 +1,24 @@
 // Proves that a complete deck gets dealt, by driving the machine as the motor and a helper would.
 // Nothing calls this code, and main.stet imports it so that it's proved.
-import cost
 import ./cards { Card }
 import ./machine { Machine }
 import ./request { Hand, Request }
 
 // **Completion.** From any point in a deal of exactly the deck, with any jam planned, play begins
-// with all that was asked for. All it takes is that a hard jam is cleared.
-pub fn complete_deck_is_dealt(edit machine: Machine, request: Request) -> ProofOnly<Bool>
-    fails nothing {
+// within `steps_needed`, with all that was asked for. All it takes is that a hard jam is cleared.
+pub fn complete_deck_is_dealt(
+  edit machine: Machine,
+  request: Request,
+  steps: Size,
+) -> ProofOnly<Bool> fails nothing {
   proved require is_dealing(machine, request) and is_permutation(machine.held(), machine.deck)
+  proved require steps >= steps_needed(machine)
   claim result
-  claim terminates
-  claim cost.wait_time() <= 0s
 
-  while machine.phase is not :playing(_) {
+  for done in 0..steps {
     invariant is_permutation(machine.held(), machine.deck)
-    invariant is_dealing(machine, request) or has_dealt(machine, request)
-    decreases (jam_steps_left(machine), moves_left(machine))
+    invariant has_dealt(machine, request)
+      or (is_dealing(machine, request) and steps_needed(machine) <= steps - done)
 
     if machine.phase is :jammed(_, _) {
       machine.clear_jam() catch _ { return proof_only(false) }
@@ -50,12 +51,9 @@ spec fn has_dealt(machine: Machine, request: Request) -> Bool {
     and deal.hand_sizes == request.hand_sizes
 }
 
-// A planned jam has to happen, and then to be cleared.
-spec fn jam_steps_left(machine: Machine) -> Int {
-  (if machine.has_planned_jam() { 2 } else { 0 })
-    + if machine.phase is :jammed(_, _) { 1 } else { 0 }
-}
-
-spec fn moves_left(machine: Machine) -> Int {
-  if machine.phase is :running(run) { run.feeds_left() } else { 0 }
+// At worst, a jam costs one step to clear it, and then a whole deal.
+spec fn steps_needed(machine: Machine) -> Int {
+  restart = 1 + machine.moves_per_deal()
+  without_jam = if machine.phase is :running(run) { run.feeds_left() } else { restart }
+  without_jam + if machine.has_planned_jam() { restart } else { 0 }
 }
