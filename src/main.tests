@@ -345,6 +345,25 @@ test "losing a card after a game doesn't show who held it" {
   })
 }
 
+// Finds out the first card in a hopper that holds the deck, by losing it. It goes back in last.
+fn spy_on_first_card() -> Text {
+  for request in ["JAM HARD 0", "SHUFFLE 1 1", "WAIT", "CLEAR LOST"] { _ = send(request) }
+  missing = send("WAIT").words().get(4) else panic("there was no mismatch")
+  card = missing.trim_prefix("missing=")
+  _ = send("LOAD {card}")
+  copy card
+}
+
+test "a lesson that was interrupted can't be read out of the hopper" {
+  with_server(() => {
+    for request in ["LOAD CANASTA", "TEACH KH 7D / QC JK"] { _ = send(request) }
+    wait(11s)
+    expect send("STATUS").starts_with("OK delivering ")
+    for request in each("STOP", "JAM HARD 0,WAIT,CLEAR,STOP").split(',') { _ = send(request) }
+    expect [spy_on_first_card(), spy_on_first_card(), spy_on_first_card()] == ["AC", "2C", "3C"]
+  })
+}
+
 test "a planned jam can be called off" {
   with_server(() => {
     for request in ["JAM", "JAM HARD", "JAM HARD -1", "JAM BIG 1", "CLEAR ALL"] {
