@@ -35,6 +35,15 @@ pub type Machine {
     is_permutation(@held(), (old self).held())
   }
 
+  // Anyone can find out the hopper's order, by losing one card after another. So however a deal or
+  // a game ends, nothing is left of its order but which card was lost.
+  claim every method {
+    if (old self).has_order() and not @has_order() {
+      @held() == @deck
+        or (old @phase is :jammed(_, stuck) and @held() == cards.without(@deck, [stuck]))
+    }
+  }
+
   // A refusal changes nothing.
   claim every method {
     if fails { identical(self, old self) }
@@ -99,6 +108,15 @@ pub spec fn Machine.held(self) -> [Card] {
 }
 
 pub spec fn Machine.is_between_deals(self) -> Bool { @phase is :idle(_) | :mismatch(_, _) }
+
+// Whether the cards have been given an order to be dealt in.
+spec fn Machine.has_order(self) -> Bool {
+  match @phase {
+    :idle(_) | :mismatch(_, _) => false
+    :running(run) | :jammed(run, _) => not run.is_reading()
+    :playing(_) => true
+  }
+}
 
 pub spec fn Machine.has_planned_jam(self) -> Bool { @planned_jam is not none }
 
