@@ -24,7 +24,8 @@ SPEC.md is a brief, so these were decided here. The owner may want them otherwis
 - A jammed machine refuses `STOP` until it has been cleared.
 - A deal from an empty hopper ends as a mismatch with every card missing.
 - A mismatch stays in the status until the hopper or the deck is changed, or another deal starts.
-- Keys are forgotten at `END`, and the cards go back in the order of the declared deck, so that the hopper doesn't show who held what.
+- Keys are forgotten at `END`.
+- After `END`, or a `STOP` or `CLEAR` once sorting has begun, the cards go back in the order of the declared deck, so that the hopper doesn't show the deal.
 - A blank line counts as an unknown command.
 - A connection is closed after four silent hours, or if one line takes 30 seconds to arrive. The machine carries on without it.
 - A shutdown abandons the deal, and a `WAIT` is answered with the status as it stands.

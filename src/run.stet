@@ -135,14 +135,15 @@ fn compare(stack: [Card], deck: [Card]) -> Mismatch? {
   if missing.is_empty() and extra.is_empty() { none } else { Mismatch { missing, extra } }
 }
 
-// Returns every card, when the run ends without a deal.
+// Returns every card, when the run ends without a deal. Once sorting has begun they go back in the
+// deck's order, since the way that they lie would give away a teaching deal.
 pub fn Run.gather(self) -> List<Card> {
   claim is_permutation(result, @held())
+  claim if not @is_reading() { result == @deck }
 
   match @stage {
     :reading(stack, _) => stack
-    :sorting(sorter) => sorter.gather()
-    :delivering(order, _) => order
+    :sorting(_) | :delivering(_, _) => @deck
   }
 }
 

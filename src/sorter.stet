@@ -182,15 +182,6 @@ pub fn Sorter.next_card(self) -> Card {
 // How many cards this pass has still to feed.
 pub fn Sorter.waiting(self) -> Size { @hopper.size }
 
-// Returns every card, from the pockets and the hopper, when a sort is given up.
-pub fn Sorter.gather(self) -> List<Card> {
-  claim is_permutation(result, @order)
-
-  items = @pockets.flat_map(pocket => pocket) + copy @hopper
-  prove numbered(@order).map(item => item.card) == @order
-  items.map(item => item.card)
-}
-
 // Once every digit is sorted, each card is at its place.
 proof fn fully_sorted(items: [Tracked], order: [Card], limit: Int) {
   require is_permutation(items, numbered(order)), sorted_below(items, limit), items.size <= limit

@@ -11,6 +11,11 @@ fn sort(stack: [Card], order: [Card], pocket_count: PocketCount) -> (List<Card>,
 
 fn parse(text: Str) -> List<Card> { cards.parse_list(text.words().list()) }
 
+// Every card, from the pockets and then the hopper.
+fn Sorter.gather(self) -> List<Card> {
+  (@pockets.flat_map(pocket => pocket) + copy @hopper).map(item => item.card)
+}
+
 expect pass_count(108, 4) == 4
 expect pass_count(64, 4) == 3
 expect pass_count(65, 4) == 4
