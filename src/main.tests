@@ -438,3 +438,13 @@ test "a shutdown answers a remote that's waiting, and doesn't wait for the deal"
     expect checkpoint().at - since.at < 2000
   })
 }
+
+test "a shutdown answers a remote that has pressed WAIT five times" {
+  with_server(() => {
+    for request in ["LOAD CANASTA", "SHUFFLE 4 11"] { _ = send(request) }
+    _ = write_bytes("remote", "WAIT\n".repeat(5), 100ms)
+    send_sigterm()
+    replies = scenarios.write_bytes_until("remote", "", 10s, reply => reply.is_closed())
+    expect replies.bytes().utf8_lossy().count("OK ") == 5
+  })
+}
