@@ -448,3 +448,37 @@ test "a shutdown answers a remote that has pressed WAIT five times" {
     expect replies.bytes().utf8_lossy().count("OK ") == 5
   })
 }
+
+table Button | request: Str {
+  wait       | "WAIT"
+  status     | "STATUS"
+  stop       | "STOP"
+  deal       | "SHUFFLE 4 11"
+  jam        | "JAM HARD 0"
+  clear      | "CLEAR"
+  draw       | "DRAW mabel-key"
+}
+
+type Presses = List<Button> where it.size <= 12
+
+test "a shutdown promptly answers every request that has arrived" (ann: Presses, bob: Presses) {
+  with_server(() => {
+    for request in ["LOAD CANASTA", "SHUFFLE 4 11"] { _ = send(request) }
+    remotes = [("ann", ann), ("bob", bob)]
+
+    // The first WAIT holds up the other requests until the shutdown.
+    for (name, presses) in remotes {
+      queued = presses.map(button => "{button.request}\n").join("")
+      expect write_bytes(name, "WAIT\n{queued}", 100ms).bytes().is_empty()
+    }
+
+    since = checkpoint()
+    send_sigterm()
+    expect since.exit_codes() == [0]
+    expect checkpoint().at - since.at < 2000
+    for (name, presses) in remotes {
+      replies = scenarios.write_bytes_until(name, "", 1s, reply => reply.is_closed())
+      expect replies.bytes().utf8_lossy().count("\n") == 1 + presses.size
+    }
+  })
+}
