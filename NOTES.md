@@ -28,4 +28,4 @@ SPEC.md is a brief, so these were decided here. The owner may want them otherwis
 - After `END`, or a `STOP` or `CLEAR` once sorting has begun, the cards go back in the order of the declared deck, so that the hopper doesn't show the deal.
 - A blank line counts as an unknown command.
 - A connection is closed after four silent hours, or if one line takes 30 seconds to arrive. The machine carries on without it.
-- A shutdown abandons the deal, and a `WAIT` is answered with the status as it stands.
+- A shutdown abandons the deal, and answers the requests that have arrived. Each `WAIT` gets the status as it stands.

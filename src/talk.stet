@@ -53,8 +53,9 @@ fn current_status() -> Text { shared_state.read(Shared, machine => status.line(m
 fn wait_while_running(edit connection: listener.Connection) {
   connection.flush()
   for _ in 0..max_wait_seconds {
+    if listener.is_draining() { return }
     outcome = connection.wait_for(state.started_or_stopped, 1s, () => not state.is_running())
-    if outcome is :condition_met or listener.is_draining() { return }
+    if outcome is :condition_met { return }
   }
 }
 
