@@ -1,5 +1,5 @@
 // Carries out a command, and words what follows `OK` in its reply. Nothing here waits.
-import ./cards { Card }
+import ./cards { Card, max_cards }
 import ./machine { Machine }
 import ./protocol { Command }
 import ./status
@@ -7,14 +7,15 @@ import ./status
 pub fn carry_out(edit machine: Machine, command: Command) -> Text {
   claim never panics
 
+  claim succeeds == is_allowed(old machine, command)
+
   // Only END ends a game.
   claim if old machine.phase is :playing(before) and command is not :end_play {
     machine.phase is :playing(deal) and deal.follows(before)
   }
 
-  // Only these commands change which cards the machine has.
-  claim command is :load(_) | :remove(_) | :unload | :clear_jam_and_lose_card
-    or is_permutation(machine.held(), (old machine).held())
+  claim if succeeds { has_right_cards(machine, old machine, command) }
+  claim machine.deck == if succeeds and command is :declare(deck) { deck } else { old machine.deck }
 
   claim if fails { identical(machine, old machine) }
 
@@ -48,6 +49,35 @@ pub fn carry_out(edit machine: Machine, command: Command) -> Text {
   }
 
   status.line(machine)
+}
+
+// When each command has to be accepted. At any other time, it has to be refused.
+spec fn is_allowed(machine: Machine, command: Command) -> Bool {
+  match command {
+    :status | :wait | :plan_jam(_) => true
+    :declare(_) | :unload => machine.is_between_deals()
+    :load(stack) => machine.is_between_deals() and machine.held().size + stack.size <= max_cards
+    :remove(unwanted) => machine.is_between_deals()
+      and every card: Card { unwanted.count_of(card) <= machine.held().count_of(card) }
+    :deal(request) => machine.is_between_deals() and request.fits(machine.deck)
+    :stop => machine.phase is :running(_)
+    :clear_jam | :clear_jam_and_lose_card => machine.phase is :jammed(_, _)
+    :take_hand(seat, key) => machine.phase is :playing(deal) and deal.may_take(seat, key)
+    :draw(key) => machine.phase is :playing(deal) and deal.may_draw(key)
+    :end_play => machine.phase is :playing(_)
+  }
+}
+
+// Whether the machine has gained or lost just the cards that the command says.
+spec fn has_right_cards(after: Machine, before: Machine, command: Command) -> Bool {
+  match command {
+    :load(stack) => after.held() == before.held() + stack
+    :remove(unwanted) => is_permutation(after.held() + unwanted, before.held())
+    :unload => after.held().is_empty()
+    :clear_jam_and_lose_card =>
+      before.phase is :jammed(_, stuck) and is_permutation(after.held() + [stuck], before.held())
+    else => is_permutation(after.held(), before.held())
+  }
 }
 
 fn cards_line(list: [Card]) -> Text { "cards {list.map(card => card.code()).join(" ")}" }
