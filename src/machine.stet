@@ -308,6 +308,7 @@ pub fn Machine.clear_jam_and_lose_card(edit self) {
   claim if old @phase is :jammed(_, stuck) { is_permutation(@held() + [stuck], (old self).held()) }
 
   claim succeeds == (old @phase is :jammed(_, _))
+  claim if succeeds and is_permutation(@held(), @deck) { @will_deal_in(@moves_per_deal()) }
   claim if old @phase is :jammed(before, _) {
     @phase is :running(run) and run.request == before.request and run.is_reading()
   }

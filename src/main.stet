@@ -15,7 +15,14 @@ import ./sorter { PocketCount }
 import ./state { Shared }
 import ./talk
 
-// Only a command gives out cards or ends a game, so nothing gets round the proofs about commands.
+// Only a command changes or gives out the cards, or begins or ends a game, so nothing gets round
+// the proofs about commands.
+claim never uses Machine.declare except [reply.carry_out]
+claim never uses Machine.load except [reply.carry_out]
+claim never uses Machine.remove except [reply.carry_out]
+claim never uses Machine.unload except [reply.carry_out]
+claim never uses Machine.clear_jam_and_lose_card except [reply.carry_out]
+claim never uses Machine.start except [reply.carry_out]
 claim never uses Deal.take_hand except [reply.carry_out]
 claim never uses Deal.draw except [reply.carry_out]
 claim never uses Machine.end_play except [reply.carry_out]

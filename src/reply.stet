@@ -2,6 +2,7 @@
 import ./cards { Card, max_cards }
 import ./machine { Machine }
 import ./protocol { Command }
+import ./request { Request }
 import ./status
 
 pub fn carry_out(edit machine: Machine, command: Command) -> Text {
@@ -9,13 +10,34 @@ pub fn carry_out(edit machine: Machine, command: Command) -> Text {
 
   claim succeeds == is_allowed(old machine, command)
 
-  // Only END ends a game.
-  claim if old machine.phase is :playing(before) and command is not :end_play {
-    machine.phase is :playing(deal) and deal.follows(before)
+  // Only END ends a game, and nothing is picked up but what a TAKE or a DRAW asks for.
+  claim if succeeds and old machine.phase is :playing(before) {
+    match command {
+      :take_hand(seat, key) =>
+        machine.phase is :playing(deal) and deal.is_after_taking(before, seat, key)
+      :draw(key) => machine.phase is :playing(deal) and deal.is_after_drawing(before, key)
+      :end_play => machine.phase is :idle(_)
+      else => machine.phase == old machine.phase
+    }
   }
 
   claim if succeeds { has_right_cards(machine, old machine, command) }
   claim machine.deck == if succeeds and command is :declare(deck) { deck } else { old machine.deck }
+
+  // A deal begins with the request that was sent, and begins again with the same one. Only STOP
+  // gives it up.
+  claim if succeeds and old machine.phase is not :playing(_) {
+    match command {
+      :deal(request) => is_starting(machine, request)
+      :clear_jam | :clear_jam_and_lose_card =>
+        old machine.phase is :jammed(run, _) and is_starting(machine, run.request)
+      :declare(_) | :load(_) | :remove(_) | :unload | :stop => machine.phase is :idle(_)
+      else => machine.phase == old machine.phase
+    }
+  }
+
+  // Only JAM plans a jam.
+  claim if machine.has_planned_jam() { (old machine).has_planned_jam() or command is :plan_jam(_) }
 
   claim if fails { identical(machine, old machine) }
 
@@ -78,6 +100,16 @@ spec fn has_right_cards(after: Machine, before: Machine, command: Command) -> Bo
       before.phase is :jammed(_, stuck) and is_permutation(after.held() + [stuck], before.held())
     else => is_permutation(after.held(), before.held())
   }
+}
+
+// Whether the machine is reading for this request. With the right cards, a whole deal lies ahead.
+spec fn is_starting(machine: Machine, request: Request) -> Bool {
+  machine.phase is :running(run)
+    and run.request == request
+    and run.is_reading()
+    and if is_permutation(machine.held(), machine.deck) {
+      machine.will_deal_in(machine.moves_per_deal())
+    }
 }
 
 fn cards_line(list: [Card]) -> Text { "cards {list.map(card => card.code()).join(" ")}" }
