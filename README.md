@@ -102,6 +102,4 @@ These hold for every deck, stack and number of pockets. They start from a comman
 - That the motor runs whenever there's a deal, and that if a move did panic, it would log that, put the cards back and carry on.
 - That the proved parts of a shuffle add up to a fair deal, from different stacks and after a jam at any card. That's tried with every sequence of random numbers for four cards.
 - That the progress of a deal says nothing about its order. `CLEAR LOST` is left out, since the mismatch that follows names the lost card.
-- Timing, several remotes at once, and shutting down.
-
-Nothing checks the `server_full` reply, or the exit code when the port is taken.
+- Timing, several remotes at once, a full server, a port that's taken, and shutting down.

@@ -1,6 +1,6 @@
 #!/bin/bash
-# Runs the built server on real sockets: a shuffle, the largest teaching deal with a jam, and a
-# shutdown. The test runner sets PROGRAM and PORT.
+# Runs the built server on real sockets: a shuffle, the largest teaching deal with a jam, a port
+# that's taken, a full server and a shutdown. The test runner sets PROGRAM and PORT.
 set -e
 trap 'kill "$pid" 2> /dev/null || true' EXIT
 
@@ -19,7 +19,8 @@ for option in --pockets=1 --pockets=17 --card-time=-1s; do
   [ $code = 2 ] || { echo "$option gave exit code $code"; exit 1; }
 done
 
-"$PROGRAM" --listen "127.0.0.1:$PORT" --pockets 2 --card-time 0s &
+# With so few file descriptors, the server is soon full.
+(ulimit -n 100 && exec "$PROGRAM" --listen "127.0.0.1:$PORT" --pockets 2 --card-time 0s) &
 pid=$!
 for _ in $(seq 100); do
   (connect) 2> /dev/null && break
@@ -48,6 +49,20 @@ expect 'WAIT' 'OK jammed pass=12/12 fed=999/1000 retries=0'
 expect 'CLEAR' 'OK reading *'
 expect 'WAIT' 'OK playing * pile=0'
 for seat in $(seq 1000); do expect "TAKE $seat seat-key-$seat" "OK cards ${order[seat - 1]}"; done
+
+code=0
+timeout 10 "$PROGRAM" --listen "127.0.0.1:$PORT" 2> /dev/null || code=$?
+[ $code = 1 ] || { echo "a port that's taken gave exit code $code"; exit 1; }
+
+# A full server turns a newcomer away, and still serves the remotes that it has.
+for _ in $(seq 100); do
+  exec {other}<> "/dev/tcp/127.0.0.1/$PORT"
+  echo STATUS >&"$other"
+  read -r -t 20 reply <&"$other" || reply='no reply'
+  [[ $reply == 'OK playing '* ]] || break
+done
+[[ $reply == 'ERR server_full '* ]] || { echo "a full server gave ${reply:0:200}"; exit 1; }
+expect 'END' 'OK idle hopper=1000 deck=1000'
 
 kill "$pid"
 wait "$pid" || { echo "it didn't exit cleanly on SIGTERM"; exit 1; }
