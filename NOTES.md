@@ -5,7 +5,8 @@ SPEC.md is a brief, so these were decided here. The owner may want them otherwis
 - **Who may take a hand?** There's no sign-in. As at a real table, whoever asks first gets it, nobody else can see it afterwards, and the status shows that it's gone.
 - **Should a game outlast a restart?** It doesn't. The server simulates one machine, in memory, and starts empty.
 - **What if a teaching deal names only some of the cards?** The rest are shuffled, and go under the named part of the draw pile.
-- **Is a teaching deal secret before play?** Not from a caller who causes trouble. After `JAM HARD` and `CLEAR LOST`, the mismatch names the lost card, and where it jammed shows its place in the deal. A shuffle is made afresh after that, but the same `TEACH` would put the card there again. Hiding it would mean not saying which card is missing.
+- **Is a teaching deal secret before play?** Not entirely. After `JAM HARD` and `CLEAR LOST`, the mismatch names the lost card, and where it jammed shows its place in the deal. That ends the deal, so a caller learns one card each time that the same `TEACH` is sent. To hide it, `CLEAR LOST` could lose a card at random, but then a remote's builder couldn't choose which goes missing.
+- **Should a request say which game it's for?** It doesn't. Any caller can `STOP` or `END`, and a request that's repeated after the next game has begun acts on that game. So a late `END` ends it, and a late `TAKE` takes a hand from it. The alternative is a game number in the status, which those requests would have to quote.
 
 ## Rules that must always hold
 1. Nobody gets a hand until the cards are exactly the declared deck, counting duplicates.

@@ -42,7 +42,7 @@ Connect with `nc 127.0.0.1 7000`, and type the lines that follow `>`.
     OK idle hopper=108 deck=108
 
 ## The protocol
-A request is one line of words, of up to 8,192 bytes, and gets one line in reply. Only keys are case-sensitive.
+A request is one line of words in UTF-8, of up to 8,192 bytes, and gets one line in reply. Only keys are case-sensitive.
 
 A card is a rank (`A`, `2` to `10`, `J`, `Q`, `K`) and a suit (`C`, `D`, `H`, `S`), or `JK` for a joker. In a list of cards, `PACK` is the 52 without jokers, `CANASTA` is two packs and four jokers, and `*n` repeats any of these, as in `PACK*2 JK*4`. The hopper and the deck each hold up to 1,000 cards.
 
@@ -62,7 +62,7 @@ A card is a rank (`A`, `2` to `10`, `J`, `Q`, `K`) and a suit (`C`, `D`, `H`, `S
 | `DRAW key` | in play | Picks up the top card of the pile. |
 | `END` | in play | Ends the game, and puts every card back in the hopper. |
 
-**Keys.** A key is a word of 8 to 64 bytes that the remote makes up at random, for each hand and for each draw. The same key shows the same cards again and takes no more, so it's safe to repeat a request after a lost reply or a double press.
+**Keys.** A key is a word of 8 to 64 bytes that the remote makes up at random, for each hand and for each draw. It has to be text, so write random bytes in hex. Until `END`, the same key shows the same cards again and takes no more, so it's safe to repeat a `TAKE` or a `DRAW` after a lost reply or a double press. A repeated `LOAD` or `REMOVE` acts again.
 
 **Causing trouble.** These let you try a remote against a machine that goes wrong.
 
@@ -87,9 +87,10 @@ A refusal is `ERR name sentence`, and changes nothing. The sentence is for the r
 
 ## What's proved
 These hold for every deck, stack and number of pockets. They start from a command that has been parsed, and stop at the text of its reply or the name of its refusal.
+- **Commands.** A command is accepted whenever the machine's state and cards allow it, and refused otherwise. Only `DECK` changes the deck, and only `JAM` plans a jam.
 - **Release.** No hand or card is given out until the stack is exactly the declared deck, counting duplicates. The exact deck is never reported as a mismatch.
 - **Order.** A prepared deal gives each seat its hand, and the pile its top cards, in the order that was asked for, whatever order went in.
-- **Secrecy.** During play, every reply and refusal is the same wherever the cards are and whatever keys the others used, apart from the cards that the caller's own key picks up. After `END`, the machine keeps no trace of the order. This says nothing about how long a reply takes, or about a caller who guesses a key.
+- **Secrecy.** During play, every reply and refusal is the same wherever the cards are and whatever keys the others used, apart from the cards that the caller's own key picks up. After `END`, the machine keeps no trace of the order. Nor does the hopper after `STOP` or `CLEAR`, apart from which card was lost. This says nothing about how long a reply takes, or about a caller who guesses a key.
 - **No card goes astray.** `LOAD` and `REMOVE` add or take just the cards that they name, `UNLOAD` takes them all, and `CLEAR LOST` loses one copy of the stuck card. Nothing else loses or doubles a card, and a refused command changes nothing.
 - **Completion.** Between deals, a request that fits the deck is accepted. If the stack is the deck, it's dealt in the planned number of moves, counted from the start or the last `CLEAR`. That supposes that the motor keeps running, the system supplies random numbers, a hard jam gets a plain `CLEAR`, and nobody stops the deal or keeps planning jams.
 - **Picking up.** A game begins with nothing taken or drawn, and only `END` ends it. A hand goes to the first key that asks for it and to no other. A new key draws the top card, and only ever draws that one. Neither command picks up anything else.
@@ -97,7 +98,8 @@ These hold for every deck, stack and number of pockets. They start from a comman
 - **No panics.** Parsing a line, carrying out a command and moving a card never panic, short of running out of memory or having 2^56 soft jams in one deal.
 
 ## What's only tested
-- That a line is parsed as the command that it spells, and that its reply is sent.
+- That a line is parsed as the command that it spells, that this command is the one carried out, and that its reply is sent. `STATUS` and `WAIT` read the status by a path of their own.
+- That a jam comes at the planned card, and that a wrong stack ends in a mismatch and doesn't run for ever.
 - The wording of the status and of the cards, including the lists in a mismatch, and which refusal is given.
 - That the motor runs whenever there's a deal, and that if a move did panic, it would log that, put the cards back and carry on.
 - That the proved parts of a shuffle add up to a fair deal, from different stacks and after a jam at any card. That's tried with every sequence of random numbers for four cards.
