@@ -59,7 +59,7 @@ A card is a rank (`A`, `2` to `10`, `J`, `Q`, `K`) and a suit (`C`, `D`, `H`, `S
 | `STOP` | while moving cards | Gives up the deal, and puts the cards back in the hopper. |
 | `CLEAR` | when jammed | Puts the stuck card back. The deal begins again from the reading, with a new shuffle. |
 | `TAKE seat key` | in play | Picks up that seat's hand. Seats count from 1. |
-| `DRAW key` | in play | Picks up the top card of the pile. |
+| `DRAW [seat] key` | in play | Picks up the top card of the pile. A seat has to be one that was dealt. |
 | `END` | in play | Ends the game, and puts every card back in the hopper. |
 
 **Keys.** A key is a word of 8 to 64 bytes that the remote makes up at random, for each hand and for each draw. It has to be text, so write random bytes in hex. Until `END`, the same key shows the same cards again and takes no more, so it's safe to repeat a `TAKE` or a `DRAW` after a lost reply or a double press. A repeated `LOAD` or `REMOVE` acts again.

@@ -60,8 +60,9 @@ pub spec fn Deal.is_after_taking(self, before: Deal, seat: Int, key: PickupKey) 
     and every other, holder in before.hand_keys { other == seat or @hand_keys[other] == holder }
 }
 
-pub spec fn Deal.may_draw(self, key: PickupKey) -> Bool {
-  @draw_keys.has(key) or @hand_sizes.sum() + @draw_keys.size < @order.size
+pub spec fn Deal.may_draw(self, seat: Size?, key: PickupKey) -> Bool {
+  (if seat is some(named) { named < @hand_sizes.size })
+    and (@draw_keys.has(key) or @hand_sizes.sum() + @draw_keys.size < @order.size)
 }
 
 // The key has taken the top card, unless it already had one, and nothing else has been picked up.
@@ -119,12 +120,13 @@ pub fn Deal.take_hand(edit self, seat: Size, key: PickupKey) -> List<Card> {
   copy @order[start..start + @hand_sizes[seat]]
 }
 
-pub fn Deal.draw(edit self, key: PickupKey) -> Card {
-  claim succeeds == (old self).may_draw(key)
+pub fn Deal.draw(edit self, seat: Size?, key: PickupKey) -> Card {
+  claim succeeds == (old self).may_draw(seat, key)
   claim if succeeds {
     @is_after_drawing(old self, key) and @drawn_by(key) == result
   }
 
+  if seat is some(named) and named >= @hand_sizes.size { fail Refusal.no_such_seat }
   top = @hand_sizes.sum()
   if @draw_keys.find(key) is some(depth) { return @order[top + depth] }
   if @pile_size() == 0 { fail Refusal.pile_empty }

@@ -330,13 +330,13 @@ pub fn Machine.take_hand(edit self, seat: Size, key: PickupKey) -> List<Card> {
   if edit @phase is :playing(deal) { deal.take_hand(seat, key) } else { fail Refusal.not_in_play }
 }
 
-pub fn Machine.draw(edit self, key: PickupKey) -> Card {
-  claim succeeds == (old @phase is :playing(before) and before.may_draw(key))
+pub fn Machine.draw(edit self, seat: Size?, key: PickupKey) -> Card {
+  claim succeeds == (old @phase is :playing(before) and before.may_draw(seat, key))
   claim if succeeds and old @phase is :playing(before) {
     @phase is :playing(deal) and deal.is_after_drawing(before, key) and deal.drawn_by(key) == result
   }
 
-  if edit @phase is :playing(deal) { deal.draw(key) } else { fail Refusal.not_in_play }
+  if edit @phase is :playing(deal) { deal.draw(seat, key) } else { fail Refusal.not_in_play }
 }
 
 // The players put all of the cards back in the hopper. They go in the deck's order and not as they

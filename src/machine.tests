@@ -151,7 +151,7 @@ fn Machine.take_step(edit self, step: Step, edit owned: List<Card>) {
       @clear_jam_and_lose_card()
     }
     :take_hand(seat, player) => _ = @take_hand(seat - 1, "key-of-{player.name}")
-    :draw(player) => _ = @draw("key-of-{player.name}")
+    :draw(player) => _ = @draw(none, "key-of-{player.name}")
     :end_play => @end_play()
   }
 }

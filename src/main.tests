@@ -232,6 +232,21 @@ test "a remote that reconnects sees its own cards again" {
   })
 }
 
+test "a draw may name a seat, which has to be one that was dealt" {
+  with_server(() => {
+    expect refusal_of("DRAW 1 mabel-key") == "not_in_play"
+    for request in ["DECK AS KH 3D", "LOAD AS KH 3D", "TEACH AS / KH", "WAIT"] { _ = send(request) }
+    expect refusal_of("DRAW 3 mabel-key") == "no_such_seat"
+    for seat in ["2", "", "1"] { expect send("DRAW {seat} mabel-key") == "OK cards 3D" }
+    for key in ["mabel-key", "walter-key"] { expect refusal_of("DRAW 3 {key}") == "no_such_seat" }
+    expect refusal_of("DRAW 1 walter-key") == "pile_empty"
+    expect refusal_of("DRAW 1 short") == "bad_key"
+    for arguments in ["", "0 mabel-key", "1001 mabel-key", "mabel-key 1", "1 mabel-key 1"] {
+      expect refusal_of("DRAW {arguments}") == "bad_arguments"
+    }
+  })
+}
+
 test "a new game has forgotten the last one's keys" {
   with_server(() => {
     for request in ["DECK AS KH 2C", "LOAD AS KH 2C", "TEACH AS PILE KH 2C", "WAIT"] {

@@ -18,7 +18,7 @@ pub type Command =
   | clear_jam
   | clear_jam_and_lose_card
   | take_hand(seat: Size, key: PickupKey)
-  | draw(PickupKey)
+  | draw(seat: Size?, key: PickupKey)
   | end_play
 
 pub fn parse(line: [u8]) -> Command {
@@ -49,11 +49,12 @@ pub fn parse(line: [u8]) -> Command {
     }
     "TAKE" => {
       [seat, key] = arguments else fail Refusal.bad_arguments
-      :take_hand(parse_count(seat) - 1, parse_key(key))  // The protocol numbers seats from 1.
+      :take_hand(parse_seat(seat), parse_key(key))
     }
-    "DRAW" => {
-      [key] = arguments else fail Refusal.bad_arguments
-      :draw(parse_key(key))
+    "DRAW" => match arguments {
+      [key] => :draw(none, parse_key(key))
+      [seat, key] => :draw(parse_seat(seat), parse_key(key))
+      else => fail Refusal.bad_arguments
     }
     "END" => without_arguments(:end_play, arguments)
     else => fail Refusal.unknown_command
@@ -102,5 +103,8 @@ fn parse_count(word: Str) -> Count {
   number = word.parse_digits(10) else fail Refusal.bad_arguments
   Count.of(number) else fail Refusal.bad_arguments
 }
+
+// The protocol numbers seats from 1.
+fn parse_seat(word: Str) -> Size { parse_count(word) - 1 }
 
 fn parse_key(word: Str) -> PickupKey { PickupKey.of(word) else fail Refusal.bad_key }

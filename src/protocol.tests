@@ -29,7 +29,8 @@ test "a teaching deal is read in the order that it was written" (
 
 test "a key has 8 to 64 bytes, and is kept just as it was written" {
   key = each("Mabel-42", "Mabel-42".repeat(8))
-  expect parse("draw {key}") is :draw(read_key) and read_key == key
+  expect parse("draw {key}") is :draw(none, read_key) and read_key == key
+  expect parse("draw 3 {key}") is :draw(some(2), draw_key) and draw_key == key
   expect parse("take 3 {key}") is :take_hand(2, seat_key) and seat_key == key
   expect parse("DRAW {"k".repeat(each(7, 65))}") fails :bad_key
 }

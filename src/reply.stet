@@ -15,7 +15,7 @@ pub fn carry_out(edit machine: Machine, command: Command) -> Text {
     match command {
       :take_hand(seat, key) =>
         machine.phase is :playing(deal) and deal.is_after_taking(before, seat, key)
-      :draw(key) => machine.phase is :playing(deal) and deal.is_after_drawing(before, key)
+      :draw(_, key) => machine.phase is :playing(deal) and deal.is_after_drawing(before, key)
       :end_play => machine.phase is :idle(_)
       else => machine.phase == old machine.phase
     }
@@ -47,7 +47,7 @@ pub fn carry_out(edit machine: Machine, command: Command) -> Text {
       :take_hand(seat, key) => machine.phase is :playing(deal)
         and deal.is_held_by(seat, key)
         and result == cards_line(deal.hand(seat))
-      :draw(key) => machine.phase is :playing(deal)
+      :draw(_, key) => machine.phase is :playing(deal)
         and deal.drawn_by(key) is some(card)
         and result == cards_line([card])
       else => result == status.line(machine)
@@ -66,7 +66,7 @@ pub fn carry_out(edit machine: Machine, command: Command) -> Text {
     :clear_jam => machine.clear_jam()
     :clear_jam_and_lose_card => machine.clear_jam_and_lose_card()
     :take_hand(seat, key) => return cards_line(machine.take_hand(seat, key))
-    :draw(key) => return cards_line([machine.draw(key)])
+    :draw(seat, key) => return cards_line([machine.draw(seat, key)])
     :end_play => machine.end_play()
   }
 
@@ -85,7 +85,7 @@ spec fn is_allowed(machine: Machine, command: Command) -> Bool {
     :stop => machine.phase is :running(_)
     :clear_jam | :clear_jam_and_lose_card => machine.phase is :jammed(_, _)
     :take_hand(seat, key) => machine.phase is :playing(deal) and deal.may_take(seat, key)
-    :draw(key) => machine.phase is :playing(deal) and deal.may_draw(key)
+    :draw(seat, key) => machine.phase is :playing(deal) and deal.may_draw(seat, key)
     :end_play => machine.phase is :playing(_)
   }
 }

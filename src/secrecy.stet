@@ -19,7 +19,7 @@ pub fn replies_hide_the_cards(
   command: Command,
 ) -> ProofOnly<Bool> fails nothing {
   proved require one.plays_like(other, known)
-  proved require if command is :take_hand(_, key) | :draw(key) { known.has(key) }
+  proved require if command is :take_hand(_, key) | :draw(_, key) { known.has(key) }
   claim result
   claim if command is :end_play { identical(one, other) } else { one.plays_like(other, known) }
 
@@ -41,7 +41,7 @@ spec fn own_cards_differ(one: Machine, other: Machine, command: Command) -> Bool
     :take_hand(seat, key) => deal.is_held_by(seat, key)
       and alike.is_held_by(seat, key)
       and deal.hand(seat) != alike.hand(seat)
-    :draw(key) => deal.drawn_by(key) != alike.drawn_by(key)
+    :draw(_, key) => deal.drawn_by(key) != alike.drawn_by(key)
     else => false
   }
 }
