@@ -36,6 +36,11 @@ pub fn Card.code(self) -> Text {
   }
 }
 
+pub fn Card.is_red_three(self) -> Bool { self is :suited(:three, :diamonds | :hearts) }
+
+// Whether turning this card up freezes the discard pile, so that another is turned onto it.
+pub fn Card.freezes(self) -> Bool { self is :joker | :suited(:two, _) or @is_red_three() }
+
 pub type Deck = List<Card> where not it.is_empty()
 
 // The 52 cards of one pack, without jokers.

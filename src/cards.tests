@@ -7,6 +7,9 @@ expect without(parse("AS KH AS JK"), parse("AS JK JK 2C")) == parse("KH AS")
 expect includes(parse("AS KH AS"), parse("AS AS"))
 expect not includes(parse("AS KH KH"), parse("AS AS"))
 
+expect pack.filter(card => card.is_red_three()) == parse("3D 3H")
+expect (pack + [Card.joker]).filter(card => card.freezes()) == parse("2C 2D 3D 2H 3H 2S JK")
+
 test "a canasta deck has two of each card, and four jokers" {
   expect parse("CANASTA") == parse("PACK*2 JK*4")
   expect canasta.size == 108
