@@ -1,8 +1,9 @@
-// The hands and the draw pile, once they've been released.
+// The hands, the draw pile and any face-up cards, once they've been released.
 //
 // A caller picks up cards with a key that it makes up. The same key shows the same cards again, so
 // a lost reply or a button that's pressed twice does no harm, and no other key ever shows them.
 import ./cards { Card }
+import ./opening { LaidThree, Opening }
 import ./refusal { Refusal }
 import ./request { Count }
 
@@ -12,12 +13,21 @@ pub type PickupKey = Text where 8 <= it.size <= 64
 // Seats are numbered from 0 here.
 pub type Deal {
   pub readonly hand_sizes: List<Count>,
-  order: List<Card>,
+  pub readonly is_opened: Bool,
+  order: List<Card>,  // as it was delivered, and what's left of the pile is the end of it
+  hands: List<Card>,  // one after another, as they stand after any opening
+  pub readonly upcards: List<Card>,
+  pub readonly threes: List<LaidThree>,
+  drawn: List<Card> = [],
   hand_keys: List<PickupKey?>,      // the key that took each hand
-  draw_keys: List<PickupKey> = [],  // the key that drew each card, from the top of the pile down
+  draw_keys: List<PickupKey> = [],  // the key that made each draw
 }
-  claim @hand_keys.size == @hand_sizes.size
-  claim @hand_sizes.sum() + @draw_keys.size <= @order.size
+  claim @hand_keys.size == @hand_sizes.size and @hands.size == @hand_sizes.sum()
+  claim @hands.size + @upcards.size + @threes.size + @drawn.size <= @order.size
+
+  // Only the last draw can go without a card, when the pile ends on red threes.
+  claim @draw_keys.size == @drawn.size
+    or (@draw_keys.size == @drawn.size + 1 and @is_opened and @pile().is_empty())
 
   claim every method { @follows(old self) }
   claim every method {
@@ -28,6 +38,11 @@ pub type Deal {
 pub spec fn Deal.follows(self, before: Deal) -> Bool {
   @order == before.order
     and @hand_sizes == before.hand_sizes
+    and @is_opened == before.is_opened
+    and @hands == before.hands
+    and @upcards == before.upcards
+    and before.threes.is_prefix_of(@threes)
+    and before.drawn.is_prefix_of(@drawn)
     and @hand_keys.size == before.hand_keys.size
     and before.draw_keys.is_prefix_of(@draw_keys)
     and every seat, key in before.hand_keys { key is none or @hand_keys[seat] == key }
@@ -37,10 +52,10 @@ pub spec fn Deal.is_held_by(self, seat: Int, key: PickupKey) -> Bool {
   0 <= seat < @hand_keys.size and @hand_keys[seat] == key
 }
 
-// The nth key to draw gets the nth card of the pile.
+// The nth key to draw holds the nth card that was drawn.
 pub spec fn Deal.drawn_by(self, key: PickupKey) -> Card? {
   depth = @draw_keys.find(key) else return none
-  @order.get(@hand_sizes.sum() + depth)
+  @drawn.get(depth)
 }
 
 pub spec fn Deal.is_untouched(self) -> Bool {
@@ -57,35 +72,61 @@ pub spec fn Deal.is_after_taking(self, before: Deal, seat: Int, key: PickupKey) 
   @follows(before)
     and @is_held_by(seat, key)
     and @draw_keys == before.draw_keys
+    and @pile() == before.pile()
     and every other, holder in before.hand_keys { other == seat or @hand_keys[other] == holder }
 }
 
 pub spec fn Deal.may_draw(self, seat: Size?, key: PickupKey) -> Bool {
-  (if seat is some(named) { named < @hand_sizes.size })
-    and (@draw_keys.has(key) or @hand_sizes.sum() + @draw_keys.size < @order.size)
+  (if seat is some(named) { named < @hand_sizes.size } else { not @is_opened })
+    and (@draw_keys.has(key) or not @pile().is_empty())
 }
 
-// The key has taken the top card, unless it already had one, and nothing else has been picked up.
-pub spec fn Deal.is_after_drawing(self, before: Deal, key: PickupKey) -> Bool {
+// The cards that the next draw has to lay out.
+pub spec fn Deal.threes_on_top(self) -> [Card] {
+  if not @is_opened { return [] }
+  @pile()[..@pile().find_where(card => not card.is_red_three()) else @pile().size]
+}
+
+// A new key has laid out any threes for its seat, and taken the card under them. Nothing else has
+// moved, and a key that had drawn before has moved nothing.
+pub spec fn Deal.is_after_drawing(self, before: Deal, seat: Size?, key: PickupKey) -> Bool {
+  laid = before.threes_on_top()
   @follows(before)
     and @hand_keys == before.hand_keys
-    and @draw_keys
-      == if before.draw_keys.has(key) { before.draw_keys } else { before.draw_keys + [key] }
+    and if before.draw_keys.has(key) {
+      self == before
+    } else {
+      @draw_keys == before.draw_keys + [key]
+        and @threes.size == before.threes.size + laid.size
+        and (every at, three in @threes[before.threes.size..] {
+          three.card == laid[at] and seat == three.seat
+        })
+        and @drawn == before.drawn + before.pile()[laid.size..].first_items(1)
+    }
 }
 
-// All the cards, as they were dealt.
+// All the cards, as they were delivered.
 pub spec fn Deal.dealt(self) -> [Card] { @order }
+
+// The cards that are still face down in the pile, from the top.
+pub spec fn Deal.pile(self) -> [Card] {
+  @order[@hands.size + @upcards.size + @threes.size + @drawn.size..]
+}
 
 pub spec fn Deal.hand(self, seat: Int) -> [Card] {
   require 0 <= seat < @hand_sizes.size
 
-  request.hand_in(@order, @hand_sizes, seat)
+  request.hand_in(@hands, @hand_sizes, seat)
 }
 
-// Whether two deals look alike to someone who sees only the backs of the cards.
+// Whether two deals look alike to someone who sees only the face-up cards, and the others' backs.
 pub spec fn Deal.looks_like(self, other: Deal) -> Bool {
   @hand_sizes == other.hand_sizes
     and @order.size == other.order.size
+    and @is_opened == other.is_opened
+    and @upcards == other.upcards
+    and @threes == other.threes
+    and @drawn.size == other.drawn.size
     and @draw_keys.size == other.draw_keys.size
     and @hand_keys.map(key => key is none) == other.hand_keys.map(key => key is none)
 }
@@ -96,13 +137,25 @@ pub spec fn Deal.agrees_on(self, other: Deal, key: PickupKey) -> Bool {
     and every seat in 0..@hand_keys.size { @is_held_by(seat, key) == other.is_held_by(seat, key) }
 }
 
-pub fn Deal.new(order: [Card], hand_sizes: [Count]) -> Deal {
+pub fn Deal.new(order: [Card], hand_sizes: [Count], is_opened: Bool = false) -> Deal {
   proved require hand_sizes.sum() <= order.size
+  proved require if is_opened { opening.has_room(order, hand_sizes) }
   claim result.dealt() == order and result.hand_sizes == hand_sizes and result.is_untouched()
+  claim result.is_opened == is_opened
+
+  Opening { hands, upcards, threes } = if is_opened {
+    opening.open(order, hand_sizes)
+  } else {
+    Opening { hands: copy order[..hand_sizes.sum()] }
+  }
 
   Deal {
     hand_sizes: copy hand_sizes,
+    is_opened,
     order: copy order,
+    hands,
+    upcards,
+    threes,
     hand_keys: List<PickupKey?>.filled(hand_sizes.size, none),
   }
 }
@@ -117,24 +170,38 @@ pub fn Deal.take_hand(edit self, seat: Size, key: PickupKey) -> List<Card> {
   if @hand_keys[seat] is some(holder) and holder != key { fail Refusal.hand_taken }
   @hand_keys[seat] = key
   start = @hand_sizes[..seat].sum()
-  copy @order[start..start + @hand_sizes[seat]]
+  copy @hands[start..start + @hand_sizes[seat]]
 }
 
-pub fn Deal.draw(edit self, seat: Size?, key: PickupKey) -> Card {
+// There's no card if the pile of an opened game ends on red threes.
+pub fn Deal.draw(edit self, seat: Size?, key: PickupKey) -> Card? {
   claim succeeds == (old self).may_draw(seat, key)
   claim if succeeds {
-    @is_after_drawing(old self, key) and @drawn_by(key) == result
+    @is_after_drawing(old self, seat, key) and @drawn_by(key) == result
   }
 
   if seat is some(named) and named >= @hand_sizes.size { fail Refusal.no_such_seat }
-  top = @hand_sizes.sum()
-  if @draw_keys.find(key) is some(depth) { return @order[top + depth] }
+  if seat is none and @is_opened { fail Refusal.seat_needed }
+  if @draw_keys.find(key) is some(depth) { return @drawn.get(depth) }
   if @pile_size() == 0 { fail Refusal.pile_empty }
+
+  pile = @order[@order.size - @pile_size()..]
   @draw_keys.push(key)
-  @order[top + @draw_keys.size - 1]
+  for card in pile {
+    if @is_opened and card.is_red_three() and seat is some(named) {
+      @threes.push(LaidThree { seat: named, card })
+    } else {
+      @drawn.push(card)
+      return card
+    }
+  }
+
+  none
 }
 
-pub fn Deal.pile_size(self) -> Size { @order.size - @hand_sizes.sum() - @draw_keys.size }
+pub fn Deal.pile_size(self) -> Size {
+  @order.size - @hands.size - @upcards.size - @threes.size - @drawn.size
+}
 
 // Whether each hand has been picked up.
 pub fn Deal.taken(self) -> List<Bool> { @hand_keys.map(key => key is not none) }

@@ -14,10 +14,10 @@ test "a hand belongs to the key that took it" {
 
 test "each new key draws the next card, and an old one shows its own again" {
   var deal = small_deal()
-  expect deal.draw(none, "first-key").code() == "6S"
-  expect deal.draw(none, "first-key").code() == "6S"
+  expect deal.draw(none, "first-key")?.code() == "6S"
+  expect deal.draw(none, "first-key")?.code() == "6S"
   expect deal.pile_size() == 1
-  expect deal.draw(none, "second-key").code() == "7S"
+  expect deal.draw(none, "second-key")?.code() == "7S"
   expect deal.draw(none, "third-key") fails :pile_empty
-  expect deal.draw(none, "first-key").code() == "6S"
+  expect deal.draw(none, "first-key")?.code() == "6S"
 }

@@ -225,6 +225,7 @@ pub fn Machine.tick(edit self) {
       :running(run) | :jammed(run, _) => run.request == before.request
       :playing(deal) => before.request.named.is_prefix_of(deal.dealt())
         and deal.hand_sizes == before.request.hand_sizes
+        and deal.is_opened == before.request.is_opened
         and deal.dealt() == before.held()
       :mismatch(_, _) => not is_permutation(before.held(), @deck)
       :idle(_) => false
@@ -330,10 +331,12 @@ pub fn Machine.take_hand(edit self, seat: Size, key: PickupKey) -> List<Card> {
   if edit @phase is :playing(deal) { deal.take_hand(seat, key) } else { fail Refusal.not_in_play }
 }
 
-pub fn Machine.draw(edit self, seat: Size?, key: PickupKey) -> Card {
+pub fn Machine.draw(edit self, seat: Size?, key: PickupKey) -> Card? {
   claim succeeds == (old @phase is :playing(before) and before.may_draw(seat, key))
   claim if succeeds and old @phase is :playing(before) {
-    @phase is :playing(deal) and deal.is_after_drawing(before, key) and deal.drawn_by(key) == result
+    @phase is :playing(deal)
+      and deal.is_after_drawing(before, seat, key)
+      and deal.drawn_by(key) == result
   }
 
   if edit @phase is :playing(deal) { deal.draw(seat, key) } else { fail Refusal.not_in_play }

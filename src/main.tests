@@ -307,6 +307,92 @@ test "a teaching deal that can't be dealt is refused at once" {
   })
 }
 
+// Sends a request that starts a deal, and returns the status once the machine has stopped.
+fn status_after(request: Str) -> Text {
+  expect send(request).starts_with("OK reading ")
+  send("WAIT")
+}
+
+const lesson = "TEACH KH 3H 7C / 3D 9S 3D PILE JK 3H 8D 4C 5C 6C QS OPEN"
+
+test "an opening replaces the red threes in the hands, even after a jam at the last card" {
+  with_server(() => {
+    _ = send("LOAD CANASTA")
+    first_request = each(lesson, "CLEAR")
+    if first_request == "CLEAR" {
+      _ = send("JAM HARD 647")
+      expect status_after(lesson) == "OK jammed pass=6/6 fed=107/108 retries=0"
+    }
+
+    expect status_after(first_request) == "OK playing hands=3,3 waiting=1,2 pile=96"
+    expect send("TAKE 2 seat-two-1") == "OK cards 5C 9S 6C"
+    expect send("TAKE 1 seat-one-1") == "OK cards KH 4C 7C"
+    expect send("DRAW 1 draw-0001") == "OK cards QS"
+    expect send("END") == "OK idle hopper=108 deck=108"
+  })
+}
+
+test "an opening doesn't bring a planned jam any nearer" {
+  with_server(() => {
+    for request in ["LOAD CANASTA", "JAM HARD 649"] { _ = send(request) }
+    expect status_after(lesson) == "OK playing hands=3,3 waiting=1,2 pile=96"
+    _ = send("END")
+    expect status_after(lesson) == "OK jammed pass=1/6 fed=1/108 retries=0"
+  })
+}
+
+test "in an opened game, a draw needs a seat, and lays out red threes for it" {
+  with_server(() => {
+    _ = send("LOAD CANASTA")
+    expect status_after("teach 3D AS / KC KD pile 3S 3H 2C 3D 3H JK 5H open")
+      == "OK playing hands=2,2 waiting=1,2 pile=101"
+    expect send("TAKE 1 seat-one-2") == "OK cards 2C AS"
+    for seat in ["2", "1"] {
+      expect refusal_of("DRAW draw-0002") == "seat_needed"
+      expect refusal_of("DRAW 3 draw-0002") == "no_such_seat"
+      expect send("DRAW {seat} draw-0002") == "OK cards JK"
+    }
+
+    expect send("STATUS") == "OK playing hands=2,2 waiting=2 pile=98"
+    expect send("DRAW 1 draw-0003") == "OK cards 5H"
+  })
+}
+
+test "a pile that ends on red threes gives no card, and is then empty" {
+  with_server(() => {
+    for request in ["DECK AS KS 9C 3H", "LOAD 3H 9C KS AS"] { _ = send(request) }
+    expect status_after("TEACH AS / KS PILE 9C 3H OPEN")
+      == "OK playing hands=1,1 waiting=1,2 pile=1"
+    for _ in 0..2 { expect send("DRAW 2 draw-0005") == "OK cards -" }
+    expect refusal_of("DRAW 1 draw-0006") == "pile_empty"
+    expect refusal_of("DRAW draw-0006") == "seat_needed"
+    expect send("END") == "OK idle hopper=4 deck=4"
+  })
+}
+
+test "without OPEN, a red three is like any other card" {
+  with_server(() => {
+    _ = send("LOAD CANASTA")
+    expect status_after("TEACH 3H AS / KS PILE 3D 9C")
+      == "OK playing hands=2,1 waiting=1,2 pile=105"
+    expect send("TAKE 1 seat-one-3") == "OK cards 3H AS"
+    for seat in ["2", ""] { expect send("DRAW {seat} draw-0004") == "OK cards 3D" }
+  })
+}
+
+test "an opening that might run out of cards is refused, after the other checks" {
+  with_server(() => {
+    _ = send("LOAD CANASTA")
+    expect refusal_of("SHUFFLE 1 92 OPEN") == "deck_too_small"
+    expect refusal_of("TEACH PACK*2 PILE JK OPEN") == "deck_too_small"
+    expect refusal_of("TEACH PACK*2 PILE AS OPEN") == "not_in_deck"
+    expect status_after("SHUFFLE 1 91 OPEN").starts_with("OK playing hands=91 ")
+    expect refusal_of("SHUFFLE 1 92 OPEN") == "in_play"
+    _ = send("END")
+    expect status_after("SHUFFLE 1 92") == "OK playing hands=92 waiting=1 pile=16"
+  })
+}
+
 test "a soft jam is retried without help" {
   with_server(() => {
     for request in ["LOAD CANASTA", "JAM SOFT 3", "SHUFFLE 4 11"] { _ = send(request) }

@@ -34,11 +34,8 @@ pub fn parse(line: [u8]) -> Command {
     "LOAD" => :load(parse_cards(arguments))
     "REMOVE" => :remove(parse_cards(arguments))
     "UNLOAD" => without_arguments(:unload, arguments)
-    "SHUFFLE" => {
-      [seats, cards_each] = arguments else fail Refusal.bad_arguments
-      :deal(Request.shuffle(parse_count(seats), parse_count(cards_each)))
-    }
-    "TEACH" => :deal(parse_teaching(arguments))
+    "SHUFFLE" => :deal(parse_deal(arguments, parse_shuffle))
+    "TEACH" => :deal(parse_deal(arguments, parse_teaching))
     "WAIT" => without_arguments(:wait, arguments)
     "STOP" => without_arguments(:stop, arguments)
     "JAM" => :plan_jam(parse_jam(arguments))
@@ -70,6 +67,17 @@ fn without_arguments(command: Command, arguments: [Str]) -> Command {
 fn parse_cards(words: [Str]) -> List<Card> {
   if words.is_empty() { fail Refusal.bad_arguments }
   cards.parse_list(words)
+}
+
+// Reads a deal whose last word may be `OPEN`.
+fn parse_deal(words: [Str], parse_rest: fn([Str]) -> Request fails Refusal) -> Request {
+  is_opened = words.last() is some(word) and word.equals_no_case_ascii("OPEN")
+  Request { ..parse_rest(if is_opened { words[..words.size - 1] } else { words }), is_opened }
+}
+
+fn parse_shuffle(words: [Str]) -> Request {
+  [seats, cards_each] = words else fail Refusal.bad_arguments
+  Request.shuffle(parse_count(seats), parse_count(cards_each))
 }
 
 // Reads hands with `/` between them, and then optionally `PILE` and the top of the draw pile.

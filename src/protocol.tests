@@ -1,4 +1,4 @@
-const vocabulary: List<Text> = "STATUS DECK LOAD REMOVE SHUFFLE TEACH TAKE DRAW JAM HARD CLEAR PILE / AS JK*999 PACK * 0 1 1000 mabel-key".words()
+const vocabulary: List<Text> = "STATUS DECK LOAD REMOVE SHUFFLE TEACH TAKE DRAW JAM HARD CLEAR PILE OPEN / AS JK*999 PACK * 0 1 1000 mabel-key".words()
   .map(word => copy word)
 
 test "any line is either parsed or refused" (noise: List<u8>, picks: List<u8>) {
@@ -25,6 +25,21 @@ test "a teaching deal is read in the order that it was written" (
   :deal(request) = parse(line) else panic("it wasn't read as a deal")
   expect request.named == named
   expect request.hand_sizes.map(size => Int(size)) == hands.map(hand => Int(hand.size))
+}
+
+test "OPEN can only be the last word of a whole deal" {
+  deal = each("SHUFFLE 4 11", "TEACH AS / KH", "TEACH AS PILE KH")
+  :deal(plain) = parse(deal) else panic("it wasn't read as a deal")
+  expect not plain.is_opened
+  expect parse("{deal} {each("OPEN", "open")}") == :deal(Request { ..plain, is_opened: true })
+}
+
+test "OPEN anywhere else is refused" {
+  for line in ["SHUFFLE 4 OPEN", "SHUFFLE 4 11 OPEN OPEN", "TEACH OPEN", "TEACH AS PILE OPEN"] {
+    expect parse(line) fails :bad_arguments
+  }
+
+  expect parse("TEACH AS OPEN PILE KH") fails :bad_card
 }
 
 test "a key has 8 to 64 bytes, and is kept just as it was written" {

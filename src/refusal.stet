@@ -10,6 +10,7 @@ pub table Refusal | sentence: Str {
   not_in_deck     | "The deck doesn't have all of those cards."
   deck_too_small  | "The deck is too small for those hands."
   no_such_seat    | "No hand was dealt to that seat."
+  seat_needed     | "Say which seat is drawing."
   hand_taken      | "Someone else has taken that hand."
   pile_empty      | "The draw pile is empty."
   busy            | "The machine is dealing."

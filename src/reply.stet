@@ -15,7 +15,8 @@ pub fn carry_out(edit machine: Machine, command: Command) -> Text {
     match command {
       :take_hand(seat, key) =>
         machine.phase is :playing(deal) and deal.is_after_taking(before, seat, key)
-      :draw(_, key) => machine.phase is :playing(deal) and deal.is_after_drawing(before, key)
+      :draw(seat, key) =>
+        machine.phase is :playing(deal) and deal.is_after_drawing(before, seat, key)
       :end_play => machine.phase is :idle(_)
       else => machine.phase == old machine.phase
     }
@@ -47,9 +48,7 @@ pub fn carry_out(edit machine: Machine, command: Command) -> Text {
       :take_hand(seat, key) => machine.phase is :playing(deal)
         and deal.is_held_by(seat, key)
         and result == cards_line(deal.hand(seat))
-      :draw(_, key) => machine.phase is :playing(deal)
-        and deal.drawn_by(key) is some(card)
-        and result == cards_line([card])
+      :draw(_, key) => machine.phase is :playing(deal) and result == drawn_line(deal.drawn_by(key))
       else => result == status.line(machine)
     }
   }
@@ -66,7 +65,7 @@ pub fn carry_out(edit machine: Machine, command: Command) -> Text {
     :clear_jam => machine.clear_jam()
     :clear_jam_and_lose_card => machine.clear_jam_and_lose_card()
     :take_hand(seat, key) => return cards_line(machine.take_hand(seat, key))
-    :draw(seat, key) => return cards_line([machine.draw(seat, key)])
+    :draw(seat, key) => return drawn_line(machine.draw(seat, key))
     :end_play => machine.end_play()
   }
 
@@ -113,3 +112,7 @@ spec fn is_starting(machine: Machine, request: Request) -> Bool {
 }
 
 fn cards_line(list: [Card]) -> Text { "cards {list.map(card => card.code()).join(" ")}" }
+
+fn drawn_line(drawn: Card?) -> Text {
+  if drawn is some(card) { cards_line([card]) } else { "cards -" }
+}

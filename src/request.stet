@@ -2,13 +2,15 @@
 // hand, then the second and so on, and then the draw pile from the top down.
 import ./cards { Card, max_cards }
 import ./fairness
+import ./opening
 import ./refusal { Refusal }
 
 pub type Count = Int where 1 <= it <= max_cards
 
 pub data Request {
   hand_sizes: List<Count>,
-  named: List<Card>,  // how the order has to begin, with the rest left to chance
+  named: List<Card>,        // how the order has to begin, with the rest left to chance
+  is_opened: Bool = false,  // whether a canasta opening follows the delivery
 }
 
 pub fn Request.shuffle(seats: Count, cards_each: Count) -> Request {
@@ -42,9 +44,12 @@ pub spec fn hand_in(order: [Card], hand_sizes: [Count], seat: Int) -> [Card] {
   order[hand_sizes[..seat].sum()..hand_sizes[..seat + 1].sum()]
 }
 
-// Whether the deck has enough cards for the hands, and every card that's named.
+// Whether the deck has enough cards for the hands and any opening, and every card that's named.
 pub spec fn Request.fits(self, deck: [Card]) -> Bool {
   @hand_sizes.sum() <= deck.size
+    and (if @is_opened {
+      deck.size - @hand_sizes.sum() > deck.count(card => card.freezes())
+    })
     and every card: Card { @named.count_of(card) <= deck.count_of(card) }
 }
 
@@ -53,6 +58,7 @@ pub fn Request.check_fits(self, deck: [Card]) {
 
   if not cards.includes(deck, @named) { fail Refusal.not_in_deck }
   if @hand_sizes.sum() > deck.size { fail Refusal.deck_too_small }
+  if @is_opened and not opening.has_room(deck, @hand_sizes) { fail Refusal.deck_too_small }
 }
 
 // This isn't given the loaded stack, so the way that was arranged can't affect the deal.

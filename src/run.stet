@@ -100,6 +100,7 @@ pub fn Run.feed(edit self) -> Outcome {
       and is_permutation(deal.dealt(), @deck)
       and @request.named.is_prefix_of(deal.dealt())
       and deal.hand_sizes == @request.hand_sizes
+      and deal.is_opened == @request.is_opened
       and deal.is_untouched()
   }
 
@@ -119,7 +120,7 @@ pub fn Run.feed(edit self) -> Outcome {
     }
     :sorting(sorter) => if sorter.feed() is some(order) { @stage = :delivering(order, 0) }
     :delivering(order, fed) if fed + 1 < order.size => fed += 1
-    :delivering(order, _) => return :dealt(Deal(order, @request.hand_sizes))
+    :delivering(order, _) => return :dealt(Deal(order, @request.hand_sizes, @request.is_opened))
   }
 
   :unfinished

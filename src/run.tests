@@ -31,7 +31,7 @@ test "the named cards come out in order" {
   :dealt(dealt) = outcome else panic("the deck wasn't dealt")
   var deal = copy dealt
   hands = deal.take_hand(0, "mabel-key") + deal.take_hand(1, "walter-key")
-  expect hands + [deal.draw(none, "first-key")] == request.named
+  expect hands + [deal.draw(none, "first-key") else panic("no card was drawn")] == request.named
   expect deal.pile_size() == 0
 }
 
