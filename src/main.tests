@@ -67,6 +67,7 @@ test "a mistyped argument changes nothing, and the connection stays open" {
     expect refusal_of("LOAD AS 1S") == "bad_card"
     expect refusal_of("LOAD") == "bad_arguments"
     expect refusal_of("STATUS now") == "bad_arguments"
+    expect refusal_of("TABLE 1") == "bad_arguments"
     expect send("STATUS") == "OK idle hopper=0 deck=108"
   })
 }
@@ -165,7 +166,7 @@ test "nothing can be picked up before the deal is complete, or after a mismatch"
   with_server(() => {
     for step in ["LOAD CANASTA AS", "SHUFFLE 4 11", "WAIT", "REMOVE AS", "SHUFFLE 4 11"] {
       _ = send(step)
-      for request in ["TAKE 1 mabel-key", "DRAW mabel-key", "END"] {
+      for request in ["TAKE 1 mabel-key", "DRAW mabel-key", "TABLE", "END"] {
         expect refusal_of(request) == "not_in_play"
       }
     }
@@ -196,27 +197,41 @@ test "during play, the cards can't be changed, dealt again or probed for" {
 
 // Mabel takes the first hand and the top of the pile. Walter then tries every command, during the
 // game and after it, and these are his replies.
-fn replies_to_walter(teaching: Str, mabels_key: Str) -> List<Text> {
-  deck = "AS KH 2C 3D 4H JK"
+fn replies_to_walter(deck: Str, teaching: Str, mabels_key: Str) -> List<Text> {
   for request in ["UNLOAD", "DECK {deck}", "LOAD {deck}", teaching, "WAIT"] { _ = send(request) }
-  for request in ["TAKE 1", "DRAW"] { _ = pick_up("{request} {mabels_key}") }
+  for request in ["TAKE 1", "DRAW 1"] { _ = pick_up("{request} {mabels_key}") }
 
   var probes = List<Text>()
   for verb in ["DECK", "LOAD", "REMOVE", "TEACH", "TEACH 2C PILE"] {
     for card in deck.words() { probes.push("{verb} {card}") }
   }
 
-  probes.append(["STATUS", "WAIT", "UNLOAD", "SHUFFLE 1 1", "STOP", "CLEAR", "CLEAR LOST"])
-  for request in ["TAKE 1", "TAKE 2", "TAKE 3", "DRAW"] { probes.push("{request} walter-key") }
-  probes.append(["JAM HARD 0", "END", "SHUFFLE 1 1", "WAIT", "CLEAR LOST", "WAIT"])
+  probes.append(["STATUS", "TABLE", "WAIT", "UNLOAD", "SHUFFLE 1 1", "STOP", "CLEAR", "CLEAR LOST"])
+  for request in ["TAKE 1", "TAKE 2", "TAKE 3", "DRAW", "DRAW 2"] {
+    probes.push("{request} walter-key")
+  }
+
+  probes.append(["TABLE", "JAM HARD 0", "END", "SHUFFLE 1 1", "WAIT", "CLEAR LOST", "WAIT"])
   probes.map(probe => send_on("walter", probe))
 }
 
 test "nothing that a player is told depends on another's cards or key" {
   with_server(() => {
-    replies = replies_to_walter("TEACH AS / 2C PILE KH 3D 4H JK", "mabel-key")
-    expect replies.filter(reply => reply.starts_with("OK cards")) == ["OK cards 2C", "OK cards 3D"]
-    expect replies_to_walter("TEACH JK / 2C PILE 4H 3D AS KH", "another-key") == replies
+    deck = "AS KH 2C 3D 4H JK"
+    replies = replies_to_walter(deck, "TEACH AS / 2C PILE KH 3D 4H JK", "mabel-key")
+    expect replies.filter(reply => reply.starts_with("OK cards"))
+      == ["OK cards 2C", "OK cards 3D", "OK cards 3D"]
+    expect replies_to_walter(deck, "TEACH JK / 2C PILE 4H 3D AS KH", "another-key") == replies
+  })
+}
+
+test "an opened game doesn't show where a red three was, or what replaced it" {
+  with_server(() => {
+    deck = "AS KH 2C 3D 3H 4H 5H 9C QS JK"
+    replies = replies_to_walter(deck, "TEACH 3D AS / 2C PILE 9C KH 3H 4H QS OPEN", "mabel-key")
+    expect replies.has("OK table up=9C frozen=no threes=3D,3H/-") and replies.has("OK cards QS")
+    expect replies_to_walter(deck, "TEACH JK 3D / 2C PILE 9C 3H 5H AS QS OPEN", "another-key")
+      == replies
   })
 }
 
@@ -275,6 +290,21 @@ test "when two remotes reach for the same cards, only one gets them" {
   })
 }
 
+test "when two seats draw at once, the red threes go to the one that was first" {
+  with_server(() => {
+    deck = "AS KS 9C 3D 3H 4C 5C"
+    for request in ["DECK {deck}", "LOAD {deck}"] { _ = send(request) }
+    _ = status_after("TEACH AS / KS PILE 9C 3D 3H 4C 5C OPEN")
+    draws = simulate(only: [], () => {
+      tasks.map(["1", "2"], seat => send_on(seat, "DRAW {seat} draw-key-{seat}"))
+    })
+
+    expect draws.sorted() == ["OK cards 4C", "OK cards 5C"]
+    threes = if draws[0] == "OK cards 4C" { "3D,3H/-" } else { "-/3D,3H" }
+    expect send("TABLE") == "OK table up=9C frozen=no threes={threes}"
+  })
+}
+
 test "a teaching deal comes out as it was written, however the cards were loaded" {
   with_server(() => {
     _ = send("LOAD {each("CANASTA", "JK*2 PACK JK PACK JK")}")
@@ -322,9 +352,11 @@ test "an opening replaces the red threes in the hands, even after a jam at the l
     if first_request == "CLEAR" {
       _ = send("JAM HARD 647")
       expect status_after(lesson) == "OK jammed pass=6/6 fed=107/108 retries=0"
+      expect refusal_of("TABLE") == "not_in_play"
     }
 
     expect status_after(first_request) == "OK playing hands=3,3 waiting=1,2 pile=96"
+    expect send("TABLE") == "OK table up=JK,3H,8D frozen=yes threes=3H/3D,3D"
     expect send("TAKE 2 seat-two-1") == "OK cards 5C 9S 6C"
     expect send("TAKE 1 seat-one-1") == "OK cards KH 4C 7C"
     expect send("DRAW 1 draw-0001") == "OK cards QS"
@@ -346,6 +378,7 @@ test "in an opened game, a draw needs a seat, and lays out red threes for it" {
     _ = send("LOAD CANASTA")
     expect status_after("teach 3D AS / KC KD pile 3S 3H 2C 3D 3H JK 5H open")
       == "OK playing hands=2,2 waiting=1,2 pile=101"
+    expect send("TABLE") == "OK table up=3S frozen=no threes=3D,3H/-"
     expect send("TAKE 1 seat-one-2") == "OK cards 2C AS"
     for seat in ["2", "1"] {
       expect refusal_of("DRAW draw-0002") == "seat_needed"
@@ -353,8 +386,11 @@ test "in an opened game, a draw needs a seat, and lays out red threes for it" {
       expect send("DRAW {seat} draw-0002") == "OK cards JK"
     }
 
+    expect send_on("other", "TABLE") == "OK table up=3S frozen=no threes=3D,3H/3D,3H"
     expect send("STATUS") == "OK playing hands=2,2 waiting=2 pile=98"
     expect send("DRAW 1 draw-0003") == "OK cards 5H"
+    _ = send("END")
+    expect refusal_of("TABLE") == "not_in_play"
   })
 }
 
@@ -364,6 +400,7 @@ test "a pile that ends on red threes gives no card, and is then empty" {
     expect status_after("TEACH AS / KS PILE 9C 3H OPEN")
       == "OK playing hands=1,1 waiting=1,2 pile=1"
     for _ in 0..2 { expect send("DRAW 2 draw-0005") == "OK cards -" }
+    expect send("TABLE") == "OK table up=9C frozen=no threes=-/3H"
     expect refusal_of("DRAW 1 draw-0006") == "pile_empty"
     expect refusal_of("DRAW draw-0006") == "seat_needed"
     expect send("END") == "OK idle hopper=4 deck=4"
@@ -375,8 +412,10 @@ test "without OPEN, a red three is like any other card" {
     _ = send("LOAD CANASTA")
     expect status_after("TEACH 3H AS / KS PILE 3D 9C")
       == "OK playing hands=2,1 waiting=1,2 pile=105"
+    expect send("TABLE") == "OK table up=- frozen=no threes=-/-"
     expect send("TAKE 1 seat-one-3") == "OK cards 3H AS"
     for seat in ["2", ""] { expect send("DRAW {seat} draw-0004") == "OK cards 3D" }
+    expect send("TABLE") == "OK table up=- frozen=no threes=-/-"
   })
 }
 

@@ -19,6 +19,7 @@ pub type Command =
   | clear_jam_and_lose_card
   | take_hand(seat: Size, key: PickupKey)
   | draw(seat: Size?, key: PickupKey)
+  | show_table
   | end_play
 
 pub fn parse(line: [u8]) -> Command {
@@ -53,6 +54,7 @@ pub fn parse(line: [u8]) -> Command {
       [seat, key] => :draw(parse_seat(seat), parse_key(key))
       else => fail Refusal.bad_arguments
     }
+    "TABLE" => without_arguments(:show_table, arguments)
     "END" => without_arguments(:end_play, arguments)
     else => fail Refusal.unknown_command
   }

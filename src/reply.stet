@@ -42,13 +42,14 @@ pub fn carry_out(edit machine: Machine, command: Command) -> Text {
 
   claim if fails { identical(machine, old machine) }
 
-  // A reply has the cards that the command's own key holds, or else just the status.
+  // A reply has the cards that the command's own key holds, or else just the table or the status.
   claim if succeeds {
     match command {
       :take_hand(seat, key) => machine.phase is :playing(deal)
         and deal.is_held_by(seat, key)
         and result == cards_line(deal.hand(seat))
       :draw(_, key) => machine.phase is :playing(deal) and result == drawn_line(deal.drawn_by(key))
+      :show_table => result == status.table_line(machine)
       else => result == status.line(machine)
     }
   }
@@ -66,6 +67,7 @@ pub fn carry_out(edit machine: Machine, command: Command) -> Text {
     :clear_jam_and_lose_card => machine.clear_jam_and_lose_card()
     :take_hand(seat, key) => return cards_line(machine.take_hand(seat, key))
     :draw(seat, key) => return drawn_line(machine.draw(seat, key))
+    :show_table => return status.table_line(machine)
     :end_play => machine.end_play()
   }
 
@@ -85,7 +87,7 @@ spec fn is_allowed(machine: Machine, command: Command) -> Bool {
     :clear_jam | :clear_jam_and_lose_card => machine.phase is :jammed(_, _)
     :take_hand(seat, key) => machine.phase is :playing(deal) and deal.may_take(seat, key)
     :draw(seat, key) => machine.phase is :playing(deal) and deal.may_draw(seat, key)
-    :end_play => machine.phase is :playing(_)
+    :show_table | :end_play => machine.phase is :playing(_)
   }
 }
 

@@ -1,6 +1,8 @@
-// The status line, which is the reply to most commands.
+// The status line, which is the reply to most commands, and the line that shows the table.
 import ./cards { Card }
 import ./machine { Machine }
+import ./opening { LaidThree }
+import ./refusal { Refusal }
 import ./run { Progress }
 
 pub fn line(machine: Machine) -> Text {
@@ -27,6 +29,21 @@ pub proof fn line_hides_the_cards(one: Machine, other: Machine) {
       and deal.looks_like(alike) {
     line(one) == line(other)
   }
+}
+
+pub fn table_line(machine: Machine) -> Text {
+  :playing(deal) = machine.phase else fail Refusal.not_in_play
+  face_up_line(deal.upcards, deal.threes, deal.hand_sizes.size)
+}
+
+fn face_up_line(upcards: [Card], threes: [LaidThree], seat_count: Size) -> Text {
+  up = with_commas(upcards.map(card => card.code()))
+  frozen = if upcards.size > 1 { "yes" } else { "no" }
+  by_seat = List.filled_by(seat_count, seat => {
+    with_commas(threes.filter(three => three.seat == seat).map(three => three.card.code()))
+  })
+
+  "table up={up} frozen={frozen} threes={by_seat.join("/")}"
 }
 
 // This leaves out how full each pocket is, which would show where each card is going.
