@@ -432,6 +432,29 @@ test "an opening that might run out of cards is refused, after the other checks"
   })
 }
 
+fn cards_named_in(reply: Str) -> Int {
+  separators = ascii_set(" =,/")
+  reply.split_in(separators).filter(word => cards.canasta.any(card => card.code() == word)).size
+}
+
+test "one button leaves the table ready for two, three or four" {
+  with_server(() => {
+    expect send_on("new", "PLAY 1").starts_with("ERR bad_arguments ")
+    for arguments in ["1", "5", "0", "", "4 11", "4 OPEN"] {
+      expect refusal_of("PLAY {arguments}") == "bad_arguments"
+    }
+
+    _ = send("LOAD CANASTA")
+    for (seats, hands, left) in [(4, "11,11,11,11", 64), (3, "13,13,13", 69), (2, "15,15", 78)] {
+      status = status_after("PLAY {seats}")
+      expect status.starts_with("OK playing hands={hands} ")
+      expect status.ends_with(" pile={left - cards_named_in(send("TABLE"))}")
+      expect not pick_up_all(seats, 0).any(code => code is "3D" | "3H")
+      expect send("END") == "OK idle hopper=108 deck=108"
+    }
+  })
+}
+
 test "a soft jam is retried without help" {
   with_server(() => {
     for request in ["LOAD CANASTA", "JAM SOFT 3", "SHUFFLE 4 11"] { _ = send(request) }

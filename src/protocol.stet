@@ -37,6 +37,10 @@ pub fn parse(line: [u8]) -> Command {
     "UNLOAD" => without_arguments(:unload, arguments)
     "SHUFFLE" => :deal(parse_deal(arguments, parse_shuffle))
     "TEACH" => :deal(parse_deal(arguments, parse_teaching))
+    "PLAY" => {
+      [seats] = arguments else fail Refusal.bad_arguments
+      :deal(Request.canasta(parse_count(seats)))
+    }
     "WAIT" => without_arguments(:wait, arguments)
     "STOP" => without_arguments(:stop, arguments)
     "JAM" => :plan_jam(parse_jam(arguments))

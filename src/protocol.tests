@@ -1,4 +1,4 @@
-const vocabulary: List<Text> = "STATUS DECK LOAD REMOVE SHUFFLE TEACH TAKE DRAW TABLE JAM HARD CLEAR PILE OPEN / AS JK*999 PACK * 0 1 1000 mabel-key".words()
+const vocabulary: List<Text> = "STATUS DECK LOAD REMOVE SHUFFLE TEACH PLAY TAKE DRAW TABLE JAM HARD CLEAR PILE OPEN / AS JK*999 PACK * 0 1 1000 mabel-key".words()
   .map(word => copy word)
 
 test "any line is either parsed or refused" (noise: List<u8>, picks: List<u8>) {
@@ -32,6 +32,11 @@ test "OPEN can only be the last word of a whole deal" {
   :deal(plain) = parse(deal) else panic("it wasn't read as a deal")
   expect not plain.is_opened
   expect parse("{deal} {each("OPEN", "open")}") == :deal(Request { ..plain, is_opened: true })
+}
+
+test "PLAY is an opened shuffle of canasta's hands" {
+  (seats, size) = each((2, 15), (3, 13), (4, 11))
+  expect parse("play {seats}") == parse("SHUFFLE {seats} {size} OPEN")
 }
 
 test "OPEN anywhere else is refused" {

@@ -17,6 +17,18 @@ pub fn Request.shuffle(seats: Count, cards_each: Count) -> Request {
   Request { hand_sizes: List.filled(seats, cards_each), named: [] }
 }
 
+// Asks for an opened shuffle, with the hands that canasta has for that many seats.
+pub fn Request.canasta(seats: Count) -> Request {
+  cards_each = match seats {
+    2 => 15
+    3 => 13
+    4 => 11
+    else => fail Refusal.bad_arguments
+  }
+
+  Request { ..Request.shuffle(seats, cards_each), is_opened: true }
+}
+
 pub type Hand = List<Card> where 1 <= it.size <= max_cards
 
 // Asks for exactly these hands, and for a draw pile that begins with `pile_top`.
