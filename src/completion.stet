@@ -2,6 +2,7 @@
 // Nothing calls this code, and main.stet imports it so that it's proved.
 import ./cards { Card }
 import ./machine { Machine }
+import ./opening
 import ./request { Hand, Request }
 
 // **Completion.** From any point in a deal of exactly the deck, with any jam planned, play begins
@@ -41,6 +42,17 @@ pub proof fn taught_cards_are_in_place(machine: Machine, hands: [Hand], pile_top
   }
 }
 
+// The same cards are delivered if the deal is opened, and only the hands' red threes are replaced.
+pub proof fn taught_cards_are_opened(machine: Machine, hands: [Hand], pile_top: [Card]) {
+  claim if Request.teaching(hands, pile_top) returns request
+      and has_dealt(machine, Request { ..request, is_opened: true }) {
+    machine.phase is :playing(deal)
+      and deal.hand_sizes.size == hands.size
+      and pile_top.is_prefix_of(deal.dealt()[deal.hand_sizes.sum()..])
+      and every seat, hand in hands { opening.are_replaced(deal.hand(seat), hand) }
+  }
+}
+
 spec fn is_dealing(machine: Machine, request: Request) -> Bool {
   machine.phase is :running(run) | :jammed(run, _) and run.request == request
 }
@@ -49,6 +61,7 @@ spec fn has_dealt(machine: Machine, request: Request) -> Bool {
   machine.phase is :playing(deal)
     and request.named.is_prefix_of(deal.dealt())
     and deal.hand_sizes == request.hand_sizes
+    and deal.is_opened == request.is_opened
 }
 
 // At worst, a jam costs one step to clear it, and then a whole deal.

@@ -29,6 +29,22 @@ pub type Deal {
   claim @draw_keys.size == @drawn.size
     or (@draw_keys.size == @drawn.size + 1 and @is_opened and @pile().is_empty())
 
+  // **Every card is in exactly one place.**
+  claim is_permutation(@hands + @upcards + opening.cards_of(@threes) + @drawn + @pile(), @order)
+
+  // **In an opened game, no hand and no draw has a red three.**
+  claim if @is_opened {
+    every card in @hands + @drawn { not card.is_red_three() }
+  }
+
+  claim if @is_opened {
+    opening.are_turned_from(@upcards, @order[@hands.size..])
+      and opening.are_replaced(@hands, @order[..@hands.size])
+      and opening.are_laid_out(@threes, @hand_sizes.size)
+  } else {
+    (@hands + @drawn).is_prefix_of(@order) and @upcards.is_empty() and @threes.is_empty()
+  }
+
   claim every method { @follows(old self) }
   claim every method {
     if fails { identical(self, old self) }
@@ -58,6 +74,8 @@ pub spec fn Deal.drawn_by(self, key: PickupKey) -> Card? {
   @drawn.get(depth)
 }
 
+pub spec fn Deal.has_drawn(self, key: PickupKey) -> Bool { @draw_keys.has(key) }
+
 pub spec fn Deal.is_untouched(self) -> Bool {
   @draw_keys.is_empty() and every holder in @hand_keys { holder is none }
 }
@@ -72,7 +90,8 @@ pub spec fn Deal.is_after_taking(self, before: Deal, seat: Int, key: PickupKey) 
   @follows(before)
     and @is_held_by(seat, key)
     and @draw_keys == before.draw_keys
-    and @pile() == before.pile()
+    and @drawn == before.drawn
+    and @threes == before.threes
     and every other, holder in before.hand_keys { other == seat or @hand_keys[other] == holder }
 }
 
@@ -137,6 +156,26 @@ pub spec fn Deal.agrees_on(self, other: Deal, key: PickupKey) -> Bool {
     and every seat in 0..@hand_keys.size { @is_held_by(seat, key) == other.is_held_by(seat, key) }
 }
 
+// Two deals that look alike still do after the same draw, if it lays out the same red threes.
+pub proof fn Deal.draws_look_alike(
+  self,
+  other: Deal,
+  before: Deal,
+  other_before: Deal,
+  seat: Size?,
+  key: PickupKey,
+  known: [PickupKey],
+) {
+  require before.looks_like(other_before) and known.has(key)
+  require every each in known { before.agrees_on(other_before, each) }
+  require @is_after_drawing(before, seat, key) and other.is_after_drawing(other_before, seat, key)
+  require before.has_drawn(key) or before.threes_on_top() == other_before.threes_on_top()
+  claim @looks_like(other) and every each in known { @agrees_on(other, each) }
+
+  prove before.has_drawn(key) == other_before.has_drawn(key)
+  prove @threes == other.threes
+}
+
 pub fn Deal.new(order: [Card], hand_sizes: [Count], is_opened: Bool = false) -> Deal {
   proved require hand_sizes.sum() <= order.size
   proved require if is_opened { opening.has_room(order, hand_sizes) }
@@ -176,6 +215,12 @@ pub fn Deal.take_hand(edit self, seat: Size, key: PickupKey) -> List<Card> {
 // There's no card if the pile of an opened game ends on red threes.
 pub fn Deal.draw(edit self, seat: Size?, key: PickupKey) -> Card? {
   claim succeeds == (old self).may_draw(seat, key)
+  claim (fails Refusal.no_such_seat) == (seat is some(named) and named >= @hand_sizes.size)
+  claim (fails Refusal.seat_needed) == (seat is none and @is_opened)
+  claim succeeds
+    or (fails Refusal.no_such_seat)
+    or (fails Refusal.seat_needed)
+    or (fails Refusal.pile_empty)
   claim if succeeds {
     @is_after_drawing(old self, seat, key) and @drawn_by(key) == result
   }
@@ -187,15 +232,27 @@ pub fn Deal.draw(edit self, seat: Size?, key: PickupKey) -> Card? {
 
   pile = @order[@order.size - @pile_size()..]
   @draw_keys.push(key)
-  for card in pile {
+  for depth, card in pile {
+    invariant @drawn == old @drawn and (depth == 0 or @is_opened)
+    invariant @threes.size == old @threes.size + depth and (old @threes).is_prefix_of(@threes)
+    invariant opening.cards_of(@threes) == opening.cards_of(old @threes) + pile[..depth]
+    invariant every at in 0..depth {
+      pile[at].is_red_three()
+        and @threes[old @threes.size + at].card == pile[at]
+        and seat == @threes[old @threes.size + at].seat
+    }
+
     if @is_opened and card.is_red_three() and seat is some(named) {
       @threes.push(LaidThree { seat: named, card })
     } else {
       @drawn.push(card)
+      prove pile == pile[..depth] + [card] + @pile() and pile == (old self).pile()
       return card
     }
   }
 
+  prove @pile().is_empty() and pile == (old self).pile()
+  prove opening.cards_of(@threes) == opening.cards_of(old @threes) + pile
   none
 }
 

@@ -130,8 +130,8 @@ pub spec fn Machine.moves_per_deal(self) -> Int {
   @deck.size * (sorter.passes_after(1, @deck.size, @pocket_count) + 3)
 }
 
-// Whether two machines are in play, and differ only in where the cards are, and in keys that aren't
-// among those `known`.
+// Whether two machines are in play, and differ only in where the face-down cards are, and in keys
+// that aren't among those `known`.
 pub spec fn Machine.plays_like(self, other: Machine, known: [PickupKey]) -> Bool {
   @pocket_count == other.pocket_count
     and @deck == other.deck

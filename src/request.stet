@@ -33,7 +33,7 @@ pub type Hand = List<Card> where 1 <= it.size <= max_cards
 
 // Asks for exactly these hands, and for a draw pile that begins with `pile_top`.
 pub fn Request.teaching(hands: [Hand], pile_top: [Card]) -> Request {
-  claim result.hand_sizes.size == hands.size
+  claim result.hand_sizes.size == hands.size and not result.is_opened
   claim every seat, hand in hands { hand_in(result.named, result.hand_sizes, seat) == hand }
   claim result.named[result.hand_sizes.sum()..] == pile_top
 

@@ -120,7 +120,10 @@ pub fn Run.feed(edit self) -> Outcome {
     }
     :sorting(sorter) => if sorter.feed() is some(order) { @stage = :delivering(order, 0) }
     :delivering(order, fed) if fed + 1 < order.size => fed += 1
-    :delivering(order, _) => return :dealt(Deal(order, @request.hand_sizes, @request.is_opened))
+    :delivering(order, _) => {
+      proof permutation_filter(order, @deck, card => card.freezes())
+      return :dealt(Deal(order, @request.hand_sizes, @request.is_opened))
+    }
   }
 
   :unfinished

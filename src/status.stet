@@ -21,13 +21,19 @@ pub fn line(machine: Machine) -> Text {
   }
 }
 
-// **Secrecy.** During play, the line is the same whichever cards were dealt, and whichever keys
-// picked them up.
+// **Secrecy.** During play, both lines are the same wherever the face-down cards are, and whichever
+// keys picked them up.
 pub proof fn line_hides_the_cards(one: Machine, other: Machine) {
   claim if one.phase is :playing(deal)
       and other.phase is :playing(alike)
       and deal.looks_like(alike) {
     line(one) == line(other)
+  }
+
+  claim if one.phase is :playing(deal)
+      and other.phase is :playing(alike)
+      and deal.looks_like(alike) {
+    table_line(one) == table_line(other)
   }
 }
 
