@@ -173,7 +173,6 @@ pub proof fn Deal.draws_look_alike(
   claim @looks_like(other) and every each in known { @agrees_on(other, each) }
 
   prove before.has_drawn(key) == other_before.has_drawn(key)
-  prove @threes == other.threes
 }
 
 pub fn Deal.new(order: [Card], hand_sizes: [Count], is_opened: Bool = false) -> Deal {

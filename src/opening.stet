@@ -65,7 +65,6 @@ pub fn open(order: [Card], hand_sizes: [Count]) -> Opening {
   for seat, size in hand_sizes {
     invariant start == hand_sizes[..seat].sum() and opening.hands.size == hand_sizes.sum()
     invariant opening.can_finish(order) and are_laid_out(opening.threes, hand_sizes.size)
-    invariant opening.is_replaced_before(start, order)
 
     for at in start..start + size {
       invariant opening.can_finish(order) and are_laid_out(opening.threes, hand_sizes.size)
@@ -104,8 +103,6 @@ fn turn_up(order: [Card], hands_size: Size) -> Opening {
   prove pile == pile[..last] + [pile[last]] + rest
   prove pile[..last].count(card => card.freezes()) == last
   prove red_threes(order[..hands_size]) <= order[..hands_size].count(card => card.freezes())
-  prove red_threes(rest) <= rest.count(card => card.freezes())
-  prove order[..hands_size] + pile[..last + 1] == order[..hands_size + last + 1]
   Opening { hands: copy order[..hands_size], upcards: copy pile[..last + 1] }
 }
 
@@ -122,15 +119,8 @@ fn Opening.replace_red_three(edit self, order: [Card], seat: Size, at: Size) {
 
   while @hands[at].is_red_three() {
     invariant @can_finish(order) and @hands.size == old @hands.size
-    invariant @hands == (old @hands).with_item_at(at, @hands[at])
-    invariant @hands[at] == old @hands[at] or (old @hands[at]).is_red_three()
-    invariant every three in @threes {
-      (old @threes).has(three) or (three.card.is_red_three() and three.seat == seat)
-    }
 
-    prove red_threes(@hands) >= 1
     top = order[@size()]
-    prove order[@size()..] == [top] + order[@size() + 1..]
     prove order[..@size() + 1] == order[..@size()] + [top]
     @threes.push(LaidThree { seat, card: replace(edit @hands[at], top) })
   }
