@@ -1,6 +1,7 @@
 #!/bin/bash
-# Runs the built server on real sockets: a shuffle, the largest teaching deal with a jam, a port
-# that's taken, a full server and a shutdown. The test runner sets PROGRAM and PORT.
+# Runs the built server on real sockets: a shuffle, the largest openings, the largest teaching deal
+# with a jam, a port that's taken, a full server and a shutdown. The test runner sets PROGRAM and
+# PORT.
 set -e
 trap 'kill "$pid" 2> /dev/null || true' EXIT
 
@@ -34,6 +35,29 @@ expect 'WAIT' 'OK playing hands=11,11,11,11 waiting=1,2,3,4 pile=64'
 expect 'TAKE 1 mabel-key' 'OK cards *'
 expect 'END' 'OK idle hopper=108 deck=108'
 expect 'UNLOAD' 'OK idle hopper=0 deck=108'
+
+# The most seats that can each be dealt a red three.
+hands=$(printf ' / 3H%.0s' $(seq 499))
+threes=$(printf '/3H%.0s' $(seq 499))
+expect 'DECK 3H*499 AS*501' 'OK idle *'
+expect 'LOAD AS*501 3H*499' 'OK idle hopper=1000 deck=1000'
+expect "TEACH ${hands:3} OPEN" 'OK reading *'
+expect 'WAIT' 'OK playing * pile=1'
+expect 'TABLE' "OK table up=AS frozen=no threes=${threes:1}"
+expect 'TAKE 499 mabel-key' 'OK cards AS'
+expect 'END' 'OK idle hopper=1000 deck=1000'
+
+# The most red threes that one draw can lay out.
+threes=$(printf ',3H%.0s' $(seq 998))
+expect 'DECK 3H*998 AS*2' 'OK idle *'
+expect 'REMOVE AS*499' 'OK idle *'
+expect 'LOAD 3H*499' 'OK idle hopper=1000 deck=1000'
+expect 'TEACH AS PILE AS OPEN' 'OK reading *'
+expect 'WAIT' 'OK playing hands=1 waiting=1 pile=998'
+expect 'DRAW 1 mabel-key' 'OK cards -'
+expect 'TABLE' "OK table up=AS frozen=no threes=${threes:1}"
+expect 'END' 'OK idle hopper=1000 deck=1000'
+expect 'UNLOAD' 'OK idle hopper=0 deck=1000'
 
 # A full hopper, with each card asked for by name as a hand of its own.
 order=()
