@@ -1,6 +1,6 @@
 # Card dealing machine
 
-A TCP server that simulates a tabletop card dealer, for whoever builds its large-button remote. The machine reads each card of a stack, checks them against the declared deck, sorts them through a few pockets, and delivers shuffled or prepared hands and a draw pile.
+A TCP server that simulates a tabletop card dealer, for whoever builds its large-button remote. The machine reads each card of a stack, checks them against the declared deck, sorts them through a few pockets, and delivers shuffled or prepared hands and a draw pile. It can also open a canasta hand, by turning up a card and replacing the red threes.
 
     stet build
     tmp/main --listen 127.0.0.1:7000
@@ -54,15 +54,38 @@ A card is a rank (`A`, `2` to `10`, `J`, `Q`, `K`) and a suit (`C`, `D`, `H`, `S
 | `LOAD cards` | between deals | Adds cards to the hopper, to be fed in that order. |
 | `REMOVE cards` | between deals | Takes those cards out of the hopper. |
 | `UNLOAD` | between deals | Empties the hopper. |
-| `SHUFFLE seats size` | between deals | Starts a random deal of `size` cards to each seat. |
-| `TEACH cards / cards … [PILE cards]` | between deals | Starts a deal of exactly those hands, with those cards on top of the pile. The rest are shuffled under them. |
+| `SHUFFLE seats size [OPEN]` | between deals | Starts a random deal of `size` cards to each seat. |
+| `TEACH cards / cards … [PILE cards] [OPEN]` | between deals | Starts a deal of exactly those hands, with those cards on top of the pile. The rest are shuffled under them. |
+| `PLAY seats` | between deals | Means `SHUFFLE seats size OPEN`, with 15 cards each for two seats, 13 for three and 11 for four. |
 | `STOP` | while moving cards | Gives up the deal, and puts the cards back in the hopper. |
 | `CLEAR` | when jammed | Puts the stuck card back. The deal begins again from the reading, with a new shuffle. |
 | `TAKE seat key` | in play | Picks up that seat's hand. Seats count from 1. |
-| `DRAW [seat] key` | in play | Picks up the top card of the pile. A seat has to be one that was dealt. |
+| `DRAW [seat] key` | in play | Picks up the top card of the pile. The seat has to be one that was dealt, and an opened game needs it. |
+| `TABLE` | in play | Shows the face-up cards. |
 | `END` | in play | Ends the game, and puts every card back in the hopper. |
 
 **Keys.** A key is a word of 8 to 64 bytes that the remote makes up at random, for each hand and for each draw. It has to be text, so write random bytes in hex. Until `END`, the same key shows the same cards again and takes no more, so it's safe to repeat a `TAKE` or a `DRAW` after a lost reply or a double press. A repeated `LOAD` or `REMOVE` acts again.
+
+**Opened games.** With `OPEN`, the cards are delivered as usual, and `TEACH` names them as delivered. Then, at once and before any hand can be taken:
+1. The pile's top card is turned up. While the last one turned is a joker, a two or a red three (`3D` or `3H`), another is turned onto it, and that freezes the discard pile.
+2. Seat by seat, and through each hand from its first card, each red three is laid face up for that seat. The pile's top card takes its place, and is laid out and replaced too if it's a red three.
+
+So that this never runs out of cards, the deal is refused with `deck_too_small` unless the hands leave more cards than the deck has jokers, twos and red threes together.
+
+A draw lays out any red threes on top of the pile for its seat, and gives the card under them. If there's none, the reply is `OK cards -`. The same key gets the same reply, whichever dealt seat it names. A draw without a seat is refused with `seat_needed`.
+
+    > TEACH KH 3H 7C / 3D 9S 3D PILE JK 3H 8D 4C 5C 6C QS OPEN
+    OK reading pass=1/6 fed=0/108 retries=0
+    > WAIT
+    OK playing hands=3,3 waiting=1,2 pile=96
+    > TABLE
+    OK table up=JK,3H,8D frozen=yes threes=3H/3D,3D
+    > TAKE 1 mabel-4f9c21
+    OK cards KH 4C 7C
+    > DRAW 1 mabel-b70e55
+    OK cards QS
+
+`up` lists the cards in the order turned. `threes` gives each seat's in the order laid out, with `/` between seats. The machine doesn't follow discards or melds, so `up` and `frozen` stay as they were at the opening. A game that wasn't opened has nothing face up.
 
 **Causing trouble.** These let you try a remote against a machine that goes wrong.
 
@@ -73,7 +96,7 @@ A card is a rank (`A`, `2` to `10`, `J`, `Q`, `K`) and a suit (`C`, `D`, `H`, `S
 | `JAM OFF` | Calls off the planned jam. |
 | `CLEAR LOST` | Clears a jam without putting the stuck card back. |
 
-**Replies.** `TAKE` and `DRAW` reply with `OK cards …`. The others reply with `OK` and the status, which is one of these. An empty list is `-`.
+**Replies.** `TAKE` and `DRAW` reply with `OK cards …`, and `TABLE` with `OK table …`. The others reply with `OK` and the status, which is one of these. An empty list is `-`.
 
 | Status | Meaning |
 |-|-|
@@ -81,7 +104,7 @@ A card is a rank (`A`, `2` to `10`, `J`, `Q`, `K`) and a suit (`C`, `D`, `H`, `S
 | `mismatch hopper=107 deck=108 missing=QS,JK*2 extra=2C*2` | It's between deals, since the stack wasn't the deck. Put that right, and ask again. |
 | `reading pass=1/6 fed=40/108 retries=0` | It's moving cards. The later passes are `sorting`, and the last is `delivering`. |
 | `jammed pass=2/6 fed=42/108 retries=0` | A card is stuck. |
-| `playing hands=11,11 waiting=2 pile=86` | The hands are out. It gives their sizes, the seats that haven't taken theirs, and the cards left to draw. |
+| `playing hands=11,11 waiting=2 pile=86` | The hands are out. It gives their sizes, the seats that haven't taken theirs, and the cards still face down in the pile. |
 
 A refusal is `ERR name sentence`, and changes nothing. The sentence is for the remote to show, and [src/refusal.stet](src/refusal.stet) lists them all. The connection is closed after `unknown_command`, `line_too_long` and `server_full`.
 
@@ -89,18 +112,22 @@ A refusal is `ERR name sentence`, and changes nothing. The sentence is for the r
 These hold for every deck, stack and number of pockets. They start from a command that has been parsed, and stop at the text of its reply or the name of its refusal.
 - **Commands.** A command is accepted whenever the machine's state and cards allow it, and refused otherwise. Only `DECK` changes the deck, and only `JAM` plans a jam.
 - **Release.** No hand or card is given out until the stack is exactly the declared deck, counting duplicates. The exact deck is never reported as a mismatch.
-- **Order.** A prepared deal gives each seat its hand, and the pile its top cards, in the order that was asked for, whatever order went in.
-- **Secrecy.** During play, every reply and refusal is the same wherever the cards are and whatever keys the others used, apart from the cards that the caller's own key picks up. After `END`, the machine keeps no trace of the order. Nor does the hopper after `STOP` or `CLEAR`, apart from which card was lost. This says nothing about how long a reply takes, or about a caller who guesses a key.
-- **No card goes astray.** `LOAD` and `REMOVE` add or take just the cards that they name, `UNLOAD` takes them all, and `CLEAR LOST` loses one copy of the stuck card. Nothing else loses or doubles a card, and a refused command changes nothing.
+- **Order.** A prepared deal delivers each seat its hand, and the pile its top cards, in the order that was asked for, whatever order went in. Without `OPEN`, that's how they're picked up.
+- **Opening.** An opening never runs out of cards. It turns cards from the top of the pile as far as the first that isn't a joker, a two or a red three. It lays out only red threes, and leaves every other card of a hand where it was delivered.
+- **Red threes.** In an opened game, no hand and no draw gives a red three.
+- **Secrecy.** During play, every reply and refusal is the same wherever the face-down cards are and whatever keys the others used, apart from the cards that the caller's own key picks up, and the red threes that a draw lays out. After `END`, the machine keeps no trace of the order. Nor does the hopper after `STOP` or `CLEAR`, apart from which card was lost. This says nothing about how long a reply takes, or about a caller who guesses a key.
+- **No card goes astray.** `LOAD` and `REMOVE` add or take just the cards that they name, `UNLOAD` takes them all, and `CLEAR LOST` loses one copy of the stuck card. Nothing else loses or doubles a card, and a refused command changes nothing. During play, every card of the deck is in exactly one place: a hand, a draw, face up or the pile.
 - **Completion.** Between deals, a request that fits the deck is accepted. If the stack is the deck, it's dealt in the planned number of moves, counted from the start or the last `CLEAR`. That supposes that the motor keeps running, the system supplies random numbers, a hard jam gets a plain `CLEAR`, and nobody stops the deal or keeps planning jams.
-- **Picking up.** A game begins with nothing taken or drawn, and only `END` ends it. A hand goes to the first key that asks for it and to no other. A new key draws the top card, and only ever draws that one. Neither command picks up anything else.
+- **Picking up.** A game begins with nothing taken or drawn, and only `END` ends it. A hand goes to the first key that asks for it and to no other. A new key draws the top card, once an opened game has laid out any red threes on top for that seat. That key never gets a different card, and moves nothing more. Neither command picks up anything else, and `TABLE` changes nothing.
 - **Fairness.** Each arrangement of the unnamed cards comes from exactly one sequence of the system's random numbers, which are trusted to be uniform. The order is chosen from the deck and not the stack, when the reading ends, and the passes deliver just that order. `CLEAR` goes back to the reading.
 - **No panics.** Parsing a line, carrying out a command and moving a card never panic, short of running out of memory or having 2^56 soft jams in one deal.
 
 ## What's only tested
 - That a line is parsed as the command that it spells, that this command is the one carried out, and that its reply is sent. `STATUS` and `WAIT` read the status by a path of their own.
+- Which cards count as red threes, and which freeze the discard pile. That's tried for every card. The sizes of `PLAY`'s hands are tested too.
+- Which card replaces which red three at the opening, the seat and order that it lays them out in, and that it lays out no more than it has to. Whole games are compared with a plain model of the rules.
 - That a jam comes at the planned card, and that a wrong stack ends in a mismatch and doesn't run for ever.
-- The wording of the status and of the cards, including the lists in a mismatch, and which refusal is given.
+- The wording of the status, the table and the cards, including `frozen` and the lists in a mismatch, and which refusal is given.
 - That the motor runs whenever there's a deal, and that if a move did panic, it would log that, put the cards back and carry on.
 - That the proved parts of a shuffle add up to a fair deal, from different stacks and after a jam at any card. That's tried with every sequence of random numbers for four cards.
 - That the progress of a deal says nothing about its order. `CLEAR LOST` is left out, since the mismatch that follows names the lost card.
