@@ -1,7 +1,7 @@
 # Notes
 
 ## Open questions
-- **Is `DRAW 0 key` a seat that wasn't dealt?** It's taken not to be a seat at all. As with `TAKE`, anything but a number from 1 to 1,000 is `bad_arguments`, and only those numbers can be `no_such_seat`.
+- **May `LEFT` give away whether the pile's bottom card is a red three?** It's taken that it may not, by rule 3. Red threes at the bottom of an opened pile take a draw of their own, which gives no card. So an exact count would be 1 for `3D 2C` and 2 for `2C 3D`, and any remote could tell which it was. `LEFT` says 1 for both: it leaves that last draw out until only red threes remain, which the face-up cards already tell. In those games it's one too low until then, and says 1 twice.
 
 ## Rules that must always hold
 1. Nobody gets a hand until the cards are exactly the declared deck, counting duplicates.
@@ -14,14 +14,17 @@
 8. Only `END` ends a game, and the next one begins with nothing taken or drawn.
 9. In an opened game, no hand and no draw ever gives me a red three.
 10. During play, every card of the deck is in exactly one place: a hand, a draw, face up or the pile.
+11. `LEFT` never promises a draw that the machine then refuses with `pile_empty`.
+12. Asking how many draws are left changes nothing.
 
 ## Other rules
-The owner has decided these five.
+The owner has decided these six.
 - There's no sign-in. Whoever asks first gets a hand, nobody else can see it afterwards, and the status shows that it's gone.
 - Nothing is saved. The server simulates one machine, in memory, and starts empty.
 - The cards that a teaching deal doesn't name are shuffled, and go under the named part of the draw pile.
 - A mismatch names a lost card. So after `JAM HARD` and `CLEAR LOST`, a caller learns one card of a teaching deal, and that deal ends.
 - There's no game number. Any caller can `STOP` or `END`, and a request that's repeated after the next game has begun acts on that game.
+- A seat that isn't a number from 1 to 1,000 is `bad_arguments`, for `DRAW` as for `TAKE`. Only those numbers can be `no_such_seat`.
 
 The rest were decided here.
 - The number of passes depends only on the size of the deck and the number of pockets, so that it gives nothing away.
