@@ -259,5 +259,12 @@ pub fn Deal.pile_size(self) -> Size {
   @order.size - @hands.size - @upcards.size - @threes.size - @drawn.size
 }
 
+// Red threes at the bottom of an opened pile take a draw of their own. Counting it would give away
+// the bottom card, so it's left out until they're all that remains, which anyone can work out.
+pub fn Deal.draws_left(self) -> Size {
+  if not @is_opened or @pile_size() == 0 { return @pile_size() }
+  max(@order.last_items(@pile_size()).count(card => not card.is_red_three()), 1)
+}
+
 // Whether each hand has been picked up.
 pub fn Deal.taken(self) -> List<Bool> { @hand_keys.map(key => key is not none) }

@@ -166,7 +166,7 @@ test "nothing can be picked up before the deal is complete, or after a mismatch"
   with_server(() => {
     for step in ["LOAD CANASTA AS", "SHUFFLE 4 11", "WAIT", "REMOVE AS", "SHUFFLE 4 11"] {
       _ = send(step)
-      for request in ["TAKE 1 mabel-key", "DRAW mabel-key", "TABLE", "END"] {
+      for request in ["TAKE 1 mabel-key", "DRAW mabel-key", "TABLE", "LEFT", "END"] {
         expect refusal_of(request) == "not_in_play"
       }
     }
@@ -206,12 +206,13 @@ fn replies_to_walter(deck: Str, teaching: Str, mabels_key: Str) -> List<Text> {
     for card in deck.words() { probes.push("{verb} {card}") }
   }
 
-  probes.append(["STATUS", "TABLE", "WAIT", "UNLOAD", "SHUFFLE 1 1", "STOP", "CLEAR", "CLEAR LOST"])
+  probes.append(["STATUS", "TABLE", "LEFT", "WAIT"])
+  probes.append(["UNLOAD", "SHUFFLE 1 1", "STOP", "CLEAR", "CLEAR LOST"])
   for request in ["TAKE 1", "TAKE 2", "TAKE 3", "DRAW", "DRAW 2"] {
     probes.push("{request} walter-key")
   }
 
-  probes.append(["TABLE", "JAM HARD 0", "END", "SHUFFLE 1 1", "WAIT", "CLEAR LOST", "WAIT"])
+  probes.append(["TABLE", "LEFT", "JAM HARD 0", "END", "SHUFFLE 1 1", "WAIT", "CLEAR LOST", "WAIT"])
   probes.map(probe => send_on("walter", probe))
 }
 
@@ -232,6 +233,14 @@ test "an opened game doesn't show where a red three was, or what replaced it" {
     expect replies.has("OK table up=9C frozen=no threes=3D,3H/-") and replies.has("OK cards QS")
     expect replies_to_walter(deck, "TEACH JK 3D / 2C PILE 9C 3H 5H AS QS OPEN", "another-key")
       == replies
+  })
+}
+
+test "an opened game doesn't show where a red three is in the pile" {
+  with_server(() => {
+    deck = "AS KH 9C 4H 5H QS 3D"
+    expect replies_to_walter(deck, "TEACH AS / KH PILE 9C 4H 5H QS 3D OPEN", "mabel-key")
+      == replies_to_walter(deck, "TEACH AS / KH PILE 9C 4H 5H 3D QS OPEN", "mabel-key")
   })
 }
 
@@ -452,6 +461,101 @@ test "one button leaves the table ready for two, three or four" {
       expect not pick_up_all(seats, 0).any(code => code is "3D" | "3H")
       expect send("END") == "OK idle hopper=108 deck=108"
     }
+  })
+}
+
+test "LEFT counts down in play, and only for a new draw" {
+  with_server(() => {
+    _ = send("LOAD CANASTA")
+    expect refusal_of("LEFT") == "not_in_play"
+    _ = send("JAM HARD 647")
+    expect status_after("SHUFFLE 4 11") == "OK jammed pass=6/6 fed=107/108 retries=0"
+    expect refusal_of("LEFT") == "not_in_play"
+    expect status_after("CLEAR") == "OK playing hands=11,11,11,11 waiting=1,2,3,4 pile=64"
+    expect send("left") == "OK left draws=64"
+    expect refusal_of("LEFT 1") == "bad_arguments"
+
+    _ = pick_up("TAKE 1 seat-one-1")
+    expect send("LEFT") == "OK left draws=64"
+    for _ in 0..2 {
+      _ = pick_up("DRAW draw-0001")
+      expect send("LEFT") == "OK left draws=63"
+    }
+
+    _ = send("END")
+    expect refusal_of("LEFT") == "not_in_play"
+  })
+}
+
+test "LEFT counts a red three as a draw only in a game that wasn't opened" {
+  with_server(() => {
+    teaching = "TEACH KH 3H / 9S 7C PILE JK 8D 4C 3D 3H QS 3D 5H"
+    _ = send("LOAD CANASTA")
+    expect status_after("{teaching} OPEN") == "OK playing hands=2,2 waiting=1,2 pile=101"
+    for name in ["remote", "other"] { expect send_on(name, "LEFT") == "OK left draws=98" }
+    expect refusal_of("DRAW 3 draw-0002") == "no_such_seat"
+    expect send("LEFT") == "OK left draws=98"
+    expect send("TABLE") == "OK table up=JK,8D frozen=yes threes=3H/-"
+
+    expect send("DRAW 2 draw-0002") == "OK cards QS"
+    expect send("LEFT") == "OK left draws=97"
+    expect send("STATUS") == "OK playing hands=2,2 waiting=1,2 pile=98"
+    expect send("DRAW 1 draw-0003") == "OK cards 5H"
+    expect send("LEFT") == "OK left draws=96"
+    _ = send("END")
+
+    expect status_after(teaching) == "OK playing hands=2,2 waiting=1,2 pile=104"
+    expect send("LEFT") == "OK left draws=104"
+  })
+}
+
+// Opens a game of seven cards, and leaves 7D, 3D and 2C in the pile, in the order given.
+fn open_with_pile(pile: Str) {
+  for request in ["UNLOAD", "DECK AS KS 9C 7D 2C 3H 3D", "LOAD 3D 3H 2C 7D 9C KS AS"] {
+    _ = send(request)
+  }
+
+  expect status_after("TEACH AS / KS PILE 3H 9C {pile} OPEN")
+    == "OK playing hands=1,1 waiting=1,2 pile=3"
+}
+
+test "an empty pile has no draws left" {
+  with_server(() => {
+    open_with_pile("7D 3D 2C")
+    expect send("LEFT") == "OK left draws=2"
+    expect send("DRAW 1 draw-0004") == "OK cards 7D"
+    expect send("LEFT") == "OK left draws=1"
+    expect send("DRAW 2 draw-0005") == "OK cards 2C"
+    expect send("LEFT") == "OK left draws=0"
+    expect refusal_of("DRAW 1 draw-0006") == "pile_empty"
+  })
+}
+
+test "LEFT doesn't show that the bottom card is a red three, until there's no other" {
+  with_server(() => {
+    open_with_pile("7D 2C 3D")
+    expect send("LEFT") == "OK left draws=2"
+    expect send("DRAW 1 draw-0004") == "OK cards 7D"
+    expect send("LEFT") == "OK left draws=1"
+    expect send("DRAW 2 draw-0005") == "OK cards 2C"
+    expect send("LEFT") == "OK left draws=1"
+    expect send("DRAW 1 draw-0006") == "OK cards -"
+    expect send("LEFT") == "OK left draws=0"
+  })
+}
+
+test "when two seats draw and ask at once, each count includes that seat's own draw" {
+  with_server(() => {
+    open_with_pile("7D 3D 2C")
+    replies = simulate(only: [], () => {
+      tasks.map(["1", "2"], seat => {
+        (send_on(seat, "DRAW {seat} draw-key-{seat}"), send_on(seat, "LEFT"))
+      })
+    })
+
+    [second, first] = replies.sorted() else panic("there are two seats")
+    expect first.0 == "OK cards 7D" and first.1 is "OK left draws=1" | "OK left draws=0"
+    expect second == ("OK cards 2C", "OK left draws=0")
   })
 }
 

@@ -20,6 +20,7 @@ pub type Command =
   | take_hand(seat: Size, key: PickupKey)
   | draw(seat: Size?, key: PickupKey)
   | show_table
+  | show_draws_left
   | end_play
 
 pub fn parse(line: [u8]) -> Command {
@@ -59,6 +60,7 @@ pub fn parse(line: [u8]) -> Command {
       else => fail Refusal.bad_arguments
     }
     "TABLE" => without_arguments(:show_table, arguments)
+    "LEFT" => without_arguments(:show_draws_left, arguments)
     "END" => without_arguments(:end_play, arguments)
     else => fail Refusal.unknown_command
   }

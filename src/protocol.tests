@@ -1,4 +1,4 @@
-const vocabulary: List<Text> = "STATUS DECK LOAD REMOVE SHUFFLE TEACH PLAY TAKE DRAW TABLE JAM HARD CLEAR PILE OPEN / AS JK*999 PACK * 0 1 1000 mabel-key".words()
+const vocabulary: List<Text> = "STATUS DECK LOAD REMOVE SHUFFLE TEACH PLAY TAKE DRAW TABLE LEFT JAM HARD CLEAR PILE OPEN / AS JK*999 PACK * 0 1 1000 mabel-key".words()
   .map(word => copy word)
 
 test "any line is either parsed or refused" (noise: List<u8>, picks: List<u8>) {

@@ -42,7 +42,7 @@ pub fn carry_out(edit machine: Machine, command: Command) -> Text {
 
   claim if fails { identical(machine, old machine) }
 
-  // A reply has the cards that the command's own key holds, or else just the table or the status.
+  // A reply has the cards that the command's own key holds, or else a line that anyone may see.
   claim if succeeds {
     match command {
       :take_hand(seat, key) => machine.phase is :playing(deal)
@@ -50,6 +50,7 @@ pub fn carry_out(edit machine: Machine, command: Command) -> Text {
         and result == cards_line(deal.hand(seat))
       :draw(_, key) => machine.phase is :playing(deal) and result == drawn_line(deal.drawn_by(key))
       :show_table => result == status.table_line(machine)
+      :show_draws_left => result == status.left_line(machine)
       else => result == status.line(machine)
     }
   }
@@ -68,6 +69,7 @@ pub fn carry_out(edit machine: Machine, command: Command) -> Text {
     :take_hand(seat, key) => return cards_line(machine.take_hand(seat, key))
     :draw(seat, key) => return drawn_line(machine.draw(seat, key))
     :show_table => return status.table_line(machine)
+    :show_draws_left => return status.left_line(machine)
     :end_play => machine.end_play()
   }
 
@@ -87,7 +89,7 @@ spec fn is_allowed(machine: Machine, command: Command) -> Bool {
     :clear_jam | :clear_jam_and_lose_card => machine.phase is :jammed(_, _)
     :take_hand(seat, key) => machine.phase is :playing(deal) and deal.may_take(seat, key)
     :draw(seat, key) => machine.phase is :playing(deal) and deal.may_draw(seat, key)
-    :show_table | :end_play => machine.phase is :playing(_)
+    :show_table | :show_draws_left | :end_play => machine.phase is :playing(_)
   }
 }
 

@@ -79,6 +79,26 @@ fn Model.table_line(self) -> Text {
   "table up={listed(@up)} frozen={if @up.size > 1 { "yes" } else { "no" }} threes={threes}"
 }
 
+// Draws from a copy of the game until its pile is empty.
+fn draws_to_empty(take model: Model) -> Int {
+  var draws = 0
+  while not model.pile.is_empty() {
+    _ = model.next_card(0)
+    draws += 1
+  }
+
+  draws
+}
+
+// Nobody may learn which card is at the bottom, so LEFT gives the fewest draws that it could be.
+fn Model.left_line(self) -> Text {
+  counts = List.filled_by(@pile.size + 1, cut => {
+    draws_to_empty(Model { ..self, pile: @pile[cut..] + @pile[..cut] })
+  })
+
+  "left draws={counts.min() else panic("there's always a cut")}"
+}
+
 fn request_for(press: Press) -> Text {
   match press {
     :take_hand(seat) => "TAKE {seat} seat-key-{seat}"
@@ -124,6 +144,7 @@ test "a game follows the rules, opened or not" (hands: Hands, pile: Pile, presse
   for seat in 1..=hands.size { script.push(:take_hand(seat)) }
   for key in 1..=21 { script.push(:draw(hands.size, key)) }
   for press in script {
+    expect send(edit machine, "LEFT") == model.left_line()
     expect send(edit machine, "TABLE") == model.table_line()
     expect send(edit machine, "STATUS").ends_with(" pile={model.pile.size}")
     expect send(edit machine, request_for(press)) == model.answer(press)

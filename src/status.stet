@@ -1,4 +1,4 @@
-// The status line, which is the reply to most commands, and the line that shows the table.
+// The status line, which is the reply to most commands, and the lines for TABLE and LEFT.
 import ./cards { Card }
 import ./machine { Machine }
 import ./opening { LaidThree }
@@ -50,6 +50,11 @@ fn face_up_line(upcards: [Card], threes: [LaidThree], seat_count: Size) -> Text 
   })
 
   "table up={up} frozen={frozen} threes={by_seat.join("/")}"
+}
+
+pub fn left_line(machine: Machine) -> Text {
+  :playing(deal) = machine.phase else fail Refusal.not_in_play
+  "left draws={deal.draws_left()}"
 }
 
 // This leaves out how full each pocket is, which would show where each card is going.
