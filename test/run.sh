@@ -54,8 +54,23 @@ expect 'REMOVE AS*499' 'OK idle *'
 expect 'LOAD 3H*499' 'OK idle hopper=1000 deck=1000'
 expect 'TEACH AS PILE AS OPEN' 'OK reading *'
 expect 'WAIT' 'OK playing hands=1 waiting=1 pile=998'
+expect 'LEFT' 'OK left draws=1'
 expect 'DRAW 1 mabel-key' 'OK cards -'
+expect 'LEFT' 'OK left draws=0'
 expect 'TABLE' "OK table up=AS frozen=no threes=${threes:1}"
+expect 'END' 'OK idle hopper=1000 deck=1000'
+expect 'UNLOAD' 'OK idle hopper=0 deck=1000'
+
+# The longest opened pile, counted down to its last draw.
+expect 'DECK 3H*4 AS*996' 'OK idle *'
+expect 'LOAD AS*996 3H*4' 'OK idle hopper=1000 deck=1000'
+expect 'TEACH AS PILE AS*500 3H*4 OPEN' 'OK reading *'
+expect 'WAIT' 'OK playing hands=1 waiting=1 pile=998'
+for draws in $(seq 994 -1 1); do
+  expect 'LEFT' "OK left draws=$draws"
+  expect "DRAW 1 draw-key-$draws" 'OK cards AS'
+done
+expect 'LEFT' 'OK left draws=0'
 expect 'END' 'OK idle hopper=1000 deck=1000'
 expect 'UNLOAD' 'OK idle hopper=0 deck=1000'
 
