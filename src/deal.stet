@@ -3,7 +3,7 @@
 // A caller picks up cards with a key that it makes up. The same key shows the same cards again, so
 // a lost reply or a button that's pressed twice does no harm, and no other key ever shows them.
 import ./cards { Card }
-import ./opening { LaidThree, Opening }
+import ./opening { LaidThree, Opening, red_threes }
 import ./refusal { Refusal }
 import ./request { Count }
 
@@ -175,6 +175,49 @@ pub proof fn Deal.draws_look_alike(
   prove before.has_drawn(key) == other_before.has_drawn(key)
 }
 
+// The number that LEFT gives: a draw for each card that can be given, or else one to lay out the
+// last red threes.
+pub spec fn Deal.promised_draws(self) -> Int {
+  if not @is_opened { return @pile().size }
+  if @has_only_threes_left() { 1 } else { @pile().size - red_threes(@pile()) }
+}
+
+spec fn Deal.has_only_threes_left(self) -> Bool {
+  @is_opened and not @pile().is_empty() and every card in @pile() { card.is_red_three() }
+}
+
+// **Every promised draw can be made.** The number is 0 just when the pile is empty, and a new draw
+// takes one off it, unless that draw leaves only red threes.
+pub proof fn Deal.draws_count_down(self, before: Deal, seat: Size?, key: PickupKey) {
+  claim (before.promised_draws() == 0) == before.pile().is_empty()
+  claim if before.may_draw(seat, key) and @is_after_drawing(before, seat, key) {
+    used = if before.has_drawn(key) or @has_only_threes_left() { 0 } else { 1 }
+    @promised_draws() == before.promised_draws() - used
+  }
+}
+
+// **Secrecy.** The number follows from the deck and the face-up cards.
+pub proof fn Deal.promises_alike(self, other: Deal) {
+  require @looks_like(other) and is_permutation(@dealt(), other.dealt())
+  claim @promised_draws() == other.promised_draws()
+
+  if @is_opened {
+    @hidden_threes_are_in_pile()
+    other.hidden_threes_are_in_pile()
+    prove red_threes(@order) == red_threes(other.order)
+  }
+}
+
+proof fn Deal.hidden_threes_are_in_pile(self) {
+  require @is_opened
+  claim red_threes(@pile()) == red_threes(@order) - red_threes(@upcards) - @threes.size
+
+  prove red_threes(@hands + @drawn) == 0
+  prove red_threes(opening.cards_of(@threes)) == @threes.size
+  prove red_threes(@hands + @upcards + opening.cards_of(@threes) + @drawn + @pile())
+    == red_threes(@order)
+}
+
 pub fn Deal.new(order: [Card], hand_sizes: [Count], is_opened: Bool = false) -> Deal {
   proved require hand_sizes.sum() <= order.size
   proved require if is_opened { opening.has_room(order, hand_sizes) }
@@ -200,6 +243,7 @@ pub fn Deal.new(order: [Card], hand_sizes: [Count], is_opened: Bool = false) -> 
 
 pub fn Deal.take_hand(edit self, seat: Size, key: PickupKey) -> List<Card> {
   claim succeeds == (old self).may_take(seat, key)
+  claim @promised_draws() == (old self).promised_draws()
   claim if succeeds {
     @is_after_taking(old self, seat, key) and result == @hand(seat)
   }
@@ -216,6 +260,7 @@ pub fn Deal.draw(edit self, seat: Size?, key: PickupKey) -> Card? {
   claim succeeds == (old self).may_draw(seat, key)
   claim (fails Refusal.no_such_seat) == (seat is some(named) and named >= @hand_sizes.size)
   claim (fails Refusal.seat_needed) == (seat is none and @is_opened)
+  claim if fails Refusal.pile_empty { (old self).promised_draws() == 0 }
   claim succeeds
     or (fails Refusal.no_such_seat)
     or (fails Refusal.seat_needed)
@@ -262,6 +307,8 @@ pub fn Deal.pile_size(self) -> Size {
 // Red threes at the bottom of an opened pile take a draw of their own. Counting it would give away
 // the bottom card, so it's left out until they're all that remains, which anyone can work out.
 pub fn Deal.draws_left(self) -> Size {
+  claim result == @promised_draws()
+
   if not @is_opened or @pile_size() == 0 { return @pile_size() }
   max(@order.last_items(@pile_size()).count(card => not card.is_red_three()), 1)
 }

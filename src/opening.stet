@@ -51,7 +51,7 @@ spec fn Opening.can_finish(self, order: [Card]) -> Bool {
   @comes_from(order) and red_threes(@hands) + red_threes(order[@size()..]) <= order.size - @size()
 }
 
-spec fn red_threes(list: [Card]) -> Int { list.count(card => card.is_red_three()) }
+pub spec fn red_threes(list: [Card]) -> Int { list.count(card => card.is_red_three()) }
 
 pub fn open(order: [Card], hand_sizes: [Count]) -> Opening {
   proved require has_room(order, hand_sizes)

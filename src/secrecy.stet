@@ -49,7 +49,10 @@ pub fn replies_hide_the_cards(
 
   prove (first is :replied(_)) == (second is :replied(_))
   prove if first is :refused(_) { first == second }
-  prove if command is :status | :wait | :plan_jam(_) | :show_table { first == second }
+  prove if command is :status | :wait | :plan_jam(_) | :show_table | :show_draws_left {
+    first == second
+  }
+
   prove if command is :take_hand(_, _) { one.plays_like(other, known) }
   prove if command is not :take_hand(_, _) | :draw(_, _) | :end_play {
     one.plays_like(other, known)

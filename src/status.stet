@@ -21,7 +21,7 @@ pub fn line(machine: Machine) -> Text {
   }
 }
 
-// **Secrecy.** During play, both lines are the same wherever the face-down cards are, and whichever
+// **Secrecy.** During play, each line is the same wherever the face-down cards are, and whichever
 // keys picked them up.
 pub proof fn line_hides_the_cards(one: Machine, other: Machine) {
   claim if one.phase is :playing(deal)
@@ -34,6 +34,20 @@ pub proof fn line_hides_the_cards(one: Machine, other: Machine) {
       and other.phase is :playing(alike)
       and deal.looks_like(alike) {
     table_line(one) == table_line(other)
+  }
+
+  claim if one.phase is :playing(deal)
+      and other.phase is :playing(alike)
+      and deal.looks_like(alike)
+      and one.deck == other.deck {
+    left_line(one) == left_line(other)
+  }
+
+  if one.phase is :playing(deal)
+      and other.phase is :playing(alike)
+      and deal.looks_like(alike)
+      and one.deck == other.deck {
+    deal.promises_alike(alike)
   }
 }
 
