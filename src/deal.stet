@@ -212,6 +212,7 @@ proof fn Deal.hidden_threes_are_in_pile(self) {
   require @is_opened
   claim red_threes(@pile()) == red_threes(@order) - red_threes(@upcards) - @threes.size
 
+  // The hands and the draws are the only other cards that aren't face up.
   prove red_threes(@hands + @drawn) == 0
   prove red_threes(opening.cards_of(@threes)) == @threes.size
   prove red_threes(@hands + @upcards + opening.cards_of(@threes) + @drawn + @pile())

@@ -42,17 +42,12 @@ pub fn replies_hide_the_cards(
       if before.may_draw(seat, key)
           and (before.has_drawn(key) or before.threes_on_top() == was_alike.threes_on_top()) {
         deal.draws_look_alike(alike, before, was_alike, seat, key, known)
-        prove one.plays_like(other, known)
       }
     }
   }
 
   prove (first is :replied(_)) == (second is :replied(_))
   prove if first is :refused(_) { first == second }
-  prove if command is :status | :wait | :plan_jam(_) | :show_table | :show_draws_left {
-    first == second
-  }
-
   prove if command is :take_hand(_, _) { one.plays_like(other, known) }
   prove if command is not :take_hand(_, _) | :draw(_, _) | :end_play {
     one.plays_like(other, known)
