@@ -62,6 +62,7 @@ A card is a rank (`A`, `2` to `10`, `J`, `Q`, `K`) and a suit (`C`, `D`, `H`, `S
 | `TAKE seat key` | in play | Picks up that seat's hand. Seats count from 1. |
 | `DRAW [seat] key` | in play | Picks up the top card of the pile. The seat has to be one that was dealt, and an opened game needs it. |
 | `TABLE` | in play | Shows the face-up cards. |
+| `LEFT` | in play | Says how many draws are left. |
 | `END` | in play | Ends the game, and puts every card back in the hopper. |
 
 **Keys.** A key is a word of 8 to 64 bytes that the remote makes up at random, for each hand and for each draw. It has to be text, so write random bytes in hex. Until `END`, the same key shows the same cards again and takes no more, so it's safe to repeat a `TAKE` or a `DRAW` after a lost reply or a double press. A repeated `LOAD` or `REMOVE` acts again.
@@ -87,6 +88,8 @@ A draw lays out any red threes on top of the pile for its seat, and gives the ca
 
 `up` lists the cards in the order turned. `threes` gives each seat's in the order laid out, with `/` between seats. The machine doesn't follow discards or melds, so `up` and `frozen` stay as they were at the opening. A game that wasn't opened has nothing face up.
 
+**Draws left.** `LEFT` replies as in `OK left draws=5`, and with `draws=0` for an empty pile. It counts one draw for each card in the pile, apart from the red threes of an opened game. If only red threes remain, it counts the one draw that lays them out. It doesn't count that draw any sooner, since that would give away the bottom card. So when an opened pile ends on a red three, there's one more draw than `LEFT` first said, and the count goes 2, 1, 1, 0.
+
 **Causing trouble.** These let you try a remote against a machine that goes wrong.
 
 | Request | What it does |
@@ -96,7 +99,7 @@ A draw lays out any red threes on top of the pile for its seat, and gives the ca
 | `JAM OFF` | Calls off the planned jam. |
 | `CLEAR LOST` | Clears a jam without putting the stuck card back. |
 
-**Replies.** `TAKE` and `DRAW` reply with `OK cards …`, and `TABLE` with `OK table …`. The others reply with `OK` and the status, which is one of these. An empty list is `-`.
+**Replies.** `TAKE` and `DRAW` reply with `OK cards …`, `TABLE` with `OK table …`, and `LEFT` with `OK left …`. The others reply with `OK` and the status, which is one of these. An empty list is `-`.
 
 | Status | Meaning |
 |-|-|
@@ -119,6 +122,7 @@ These hold for every deck, stack and number of pockets. They start from a comman
 - **No card goes astray.** `LOAD` and `REMOVE` add or take just the cards that they name, `UNLOAD` takes them all, and `CLEAR LOST` loses one copy of the stuck card. Nothing else loses or doubles a card, and a refused command changes nothing. During play, every card of the deck is in exactly one place: a hand, a draw, face up or the pile.
 - **Completion.** Between deals, a request that fits the deck is accepted. If the stack is the deck, it's dealt in the planned number of moves, counted from the start or the last `CLEAR`. That supposes that the motor keeps running, the system supplies random numbers, a hard jam gets a plain `CLEAR`, and nobody stops the deal or keeps planning jams.
 - **Picking up.** A game begins with nothing taken or drawn, and only `END` ends it. A hand goes to the first key that asks for it and to no other. A new key draws the top card, once an opened game has laid out any red threes on top for that seat. That key never gets a different card, and moves nothing more. Neither command picks up anything else, and `TABLE` changes nothing.
+- **Draws left.** `LEFT` changes nothing, and never promises a draw that's then refused with `pile_empty`. Its number is the one described above, and is 0 just when the pile is empty. Each new draw, by any remote, takes one off it, unless it leaves only red threes in an opened game. Taking a hand, repeating a draw and a refused draw all leave it as it was.
 - **Fairness.** Each arrangement of the unnamed cards comes from exactly one sequence of the system's random numbers, which are trusted to be uniform. The order is chosen from the deck and not the stack, when the reading ends, and the passes deliver just that order. `CLEAR` goes back to the reading.
 - **No panics.** Parsing a line, carrying out a command and moving a card never panic, short of running out of memory or having 2^56 soft jams in one deal.
 
@@ -127,7 +131,7 @@ These hold for every deck, stack and number of pockets. They start from a comman
 - Which cards count as red threes, and which freeze the discard pile. That's tried for every card. The sizes of `PLAY`'s hands are tested too.
 - Which card replaces which red three at the opening, the seat and order that it lays them out in, and that it lays out no more than it has to. Whole games are compared with a plain model of the rules.
 - That a jam comes at the planned card, and that a wrong stack ends in a mismatch and doesn't run for ever.
-- The wording of the status, the table and the cards, including `frozen` and the lists in a mismatch, and which refusal is given.
+- The wording of the status, the table, the draws left and the cards, including `frozen` and the lists in a mismatch, and which refusal is given.
 - That the motor runs whenever there's a deal, and that if a move did panic, it would log that, put the cards back and carry on.
 - That the proved parts of a shuffle add up to a fair deal, from different stacks and after a jam at any card. That's tried with every sequence of random numbers for four cards.
 - That the progress of a deal says nothing about its order. `CLEAR LOST` is left out, since the mismatch that follows names the lost card.
