@@ -112,26 +112,27 @@ A draw lays out any red threes on top of the pile for its seat, and gives the ca
 A refusal is `ERR name sentence`, and changes nothing. The sentence is for the remote to show, and [src/refusal.stet](src/refusal.stet) lists them all. The connection is closed after `unknown_command`, `line_too_long` and `server_full`.
 
 ## What's proved
-These hold for every deck, stack and number of pockets. They start from a command that has been parsed, and stop at the text of its reply or the name of its refusal.
-- **Commands.** A command is accepted whenever the machine's state and cards allow it, and refused otherwise. Only `DECK` changes the deck, and only `JAM` plans a jam.
+These hold for every deck, stack and number of pockets. They're about what the machine does with a command, and the cards and numbers that it works out. Reading the command correctly, and printing those cards and numbers correctly in the reply, are only tested. Secrecy is proved of the printed reply too.
+- **Commands.** A command is accepted whenever the machine's state and cards allow it. Otherwise it's refused, and changes nothing. Only `DECK` changes the deck, and only `JAM` plans a jam.
 - **Release.** No hand or card is given out until the stack is exactly the declared deck, counting duplicates. The exact deck is never reported as a mismatch.
 - **Order.** A prepared deal delivers each seat its hand, and the pile its top cards, in the order that was asked for, whatever order went in. Without `OPEN`, that's how they're picked up.
 - **Opening.** An opening never runs out of cards. It turns cards from the top of the pile as far as the first that isn't a joker, a two or a red three. It lays out only red threes, and leaves every other card of a hand where it was delivered.
 - **Red threes.** In an opened game, no hand and no draw gives a red three.
-- **Secrecy.** During play, every reply and refusal is the same wherever the face-down cards are and whatever keys the others used, apart from the cards that the caller's own key picks up, and the red threes that a draw lays out. After `END`, the machine keeps no trace of the order. Nor does the hopper after `STOP` or `CLEAR`, apart from which card was lost. This says nothing about how long a reply takes, or about a caller who guesses a key.
-- **No card goes astray.** `LOAD` and `REMOVE` add or take just the cards that they name, `UNLOAD` takes them all, and `CLEAR LOST` loses one copy of the stuck card. Nothing else loses or doubles a card, and a refused command changes nothing. During play, every card of the deck is in exactly one place: a hand, a draw, face up or the pile.
-- **Completion.** Between deals, a request that fits the deck is accepted. If the stack is the deck, it's dealt in the planned number of moves, counted from the start or the last `CLEAR`. That supposes that the motor keeps running, the system supplies random numbers, a hard jam gets a plain `CLEAR`, and nobody stops the deal or keeps planning jams.
-- **Picking up.** A game begins with nothing taken or drawn, and only `END` ends it. A hand goes to the first key that asks for it and to no other. A new key draws the top card, once an opened game has laid out any red threes on top for that seat. That key never gets a different card, and moves nothing more. Neither command picks up anything else, and `TABLE` changes nothing.
-- **Draws left.** `LEFT` changes nothing, and never promises a draw that's then refused with `pile_empty`. Its number is the one described above, and is 0 just when the pile is empty. Each new draw, by any remote, takes one off it, unless it leaves only red threes in an opened game. Taking a hand, repeating a draw and a refused draw all leave it as it was.
-- **Fairness.** Each arrangement of the unnamed cards comes from exactly one sequence of the system's random numbers, which are trusted to be uniform. The order is chosen from the deck and not the stack, when the reading ends, and the passes deliver just that order. `CLEAR` goes back to the reading.
+- **Secrecy.** During play, no reply or refusal gives away a face-down card or another remote's key. A caller sees only the cards that its own key picks up, and those that are face up. After `END`, the machine keeps no trace of the deal's order. After `STOP` or `CLEAR`, the hopper doesn't show that order either, apart from which card was lost. The proof doesn't cover how long a reply takes, or a caller who guesses a key. Nothing limits guesses, so make keys long and random.
+- **No card goes astray.** `LOAD` and `REMOVE` add or take just the cards that they name, `UNLOAD` takes them all, and `CLEAR LOST` loses one copy of the stuck card. Nothing else loses or doubles a card. During play, every card of the deck is in exactly one place: a hand, a draw, face up or the pile.
+- **Completion.** Between deals, a request that fits the deck is accepted. If the stack is the deck, it's dealt in a fixed number of passes, counted from the start or the last `CLEAR`. That supposes that the motor keeps running, the system supplies random numbers, a hard jam gets a plain `CLEAR`, and nobody stops the deal or keeps planning jams.
+- **Picking up.** A game begins with nothing taken or drawn, and only `END` ends it. A hand goes to the first key that asks for it and to no other. A new key draws the top card, once an opened game has laid out any red threes on top for that seat. That key never gets a different card, and moves nothing more. `TAKE` and `DRAW` pick up nothing else, and `TABLE` changes nothing.
+- **Draws left.** `LEFT` changes nothing. The machine's count never promises a draw that's then refused with `pile_empty`. It's the count described above, and is 0 just when the pile is empty. Each new draw, by any remote, takes one off it, unless it leaves only red threes in an opened game. Taking a hand, repeating a draw and a refused draw all leave it as it was.
+- **Fairness.** The shuffle makes every order of the unnamed cards equally likely, if the system's random numbers are fair. It shuffles the declared deck, so the way that the cards were loaded makes no difference. The order is chosen once every card has been read, and the passes deliver just that order. `CLEAR` begins again from the reading.
 - **No panics.** Parsing a line, carrying out a command and moving a card never panic, short of running out of memory or having 2^56 soft jams in one deal.
 
 ## What's only tested
-- That a line is parsed as the command that it spells, that this command is the one carried out, and that its reply is sent. `STATUS` and `WAIT` read the status by a path of their own.
+- That a line is parsed as the command that it spells, that this command is the one carried out, and that its reply is sent.
+- That a reply prints the right cards and numbers, in the right order and words. That includes `LEFT`'s count, `TABLE`'s seats and `frozen`, and the lists in a mismatch. Which refusal is given is only tested too.
+- That `STATUS` and `WAIT` send the same status line that's proved to give away no card.
 - Which cards count as red threes, and which freeze the discard pile. That's tried for every card. The sizes of `PLAY`'s hands are tested too.
 - Which card replaces which red three at the opening, the seat and order that it lays them out in, and that it lays out no more than it has to. Whole games are compared with a plain model of the rules.
 - That a jam comes at the planned card, and that a wrong stack ends in a mismatch and doesn't run for ever.
-- The wording of the status, the table, the draws left and the cards, including `frozen` and the lists in a mismatch, and which refusal is given.
 - That the motor runs whenever there's a deal, and that if a move did panic, it would log that, put the cards back and carry on.
 - That the proved parts of a shuffle add up to a fair deal, from different stacks and after a jam at any card. That's tried with every sequence of random numbers for four cards.
 - That the progress of a deal says nothing about its order. `CLEAR LOST` is left out, since the mismatch that follows names the lost card.
