@@ -19,3 +19,19 @@ The gaps that the owner has already accepted behave as NOTES.md says. A stranger
 - **Odd input.** Huge and malformed numbers, misplaced `/`, `PILE` and `OPEN`, keys with accents or a zero byte, bad UTF-8, lines of 8,192 and 8,193 bytes, an HTTP request, a line cut short and a half-closed connection.
 - **Time.** A deal at the default speed, a `WAIT` that runs its full minute, a stalled line, and a shutdown with requests waiting. A rough timing of `LEFT` showed no sign of where the red threes were.
 - **What's called proved.** In a scratch copy, `LEFT` printed one too many, `TAKE` printed the hand backwards, `TABLE` gave threes to the wrong seats, and a mismatch swapped `missing` with `extra`. All 166 claims were still proved. So what a reply prints is only tested, and not just its wording.
+
+## 2027-01-07, at 5107c76
+No bug was found. This second review looked where the one above didn't, and that one's three questions are still open.
+
+### For the owner to decide
+1. **Should a remote be told when its deal has been replaced by another?** One remote sent `PLAY 4` and `WAIT`. A tenth of a second later, a second sent `STOP` and a `TEACH … OPEN` of four 11-card hands, in one write. The first one's `WAIT` wasn't answered at the `STOP`, as it is when `STOP` comes alone. It got `OK playing hands=11,11,11,11 waiting=1,2,3,4 pile=63` after the usual 13 seconds, and its `TAKE 1`, with a long random key, gave just the hand that the second had chosen. So a caller can choose and know every hand of what the table takes for a fair shuffle, and neither the reply nor the log shows it. It isn't counted as a bug, since the owner has accepted that there's no sign-in or game number, and that any caller can `STOP`. But NOTES.md doesn't say that this gets round rules 6 and 7, and longer keys wouldn't help.
+
+### What was tried
+- **Jams.** An opened lesson was jammed at each of its 648 moves, with `CLEAR LOST` pressed twice. Each jam came at the planned card, and no hand was released. Loading the card that was named then gave the right hand and table. Losing a spare card during the reading let the deal go on.
+- **Shuffles of the real deck.** 20,000 canasta shuffles, each after a hard jam at a random move, put each card in each place evenly (chi-square 5,584, with 5,564 degrees of freedom). The first deals of 100 fresh servers all differed.
+- **How long a reply takes,** which the proof of secrecy leaves out. Each case had at least 200 paired runs of 40,000 requests over loopback. `LEFT` and `STATUS` showed no sign of whether the jokers or black threes were in a hand, nor `LEFT` of red threes on top of the pile. A refused `TAKE` showed no sign of whether 1, 4, 7, 8, 16 or 31 bytes of a 32-byte key were right.
+- **Busy remotes.** A deal still took 13 seconds while others flooded the server with requests or never read their replies, and with 5,000 remotes waiting for it. Memory stayed at 3 MB over 20,000 games. The longest deal, of 1,000 cards through two pockets at the default speed, took its expected four minutes, over five `WAIT`s.
+- **Slow remotes.** A first request after 75 silent seconds, a line split across a 45-second `WAIT`, and a server that was paused for 40 seconds in a deal were all served. Remotes that hang up during a `WAIT` keep their places for up to a minute, and can fill a server that has few.
+- **Closing.** With 15 MB or more queued behind a blank line or in one that was too long, the earlier reply and the refusal both arrived, and no later command ran.
+- **Text that resembles something else.** Keys that look like a seat or a path work. A connection whose first line is `TAKE 1 HTTP/1.1` is closed with no reply, which is the server library's guard against web pages, and no random key would meet it.
+- **Options and examples.** `--card-time` from `0` to `2000000h`, values that have to be refused, and both of README.md's sessions, word for word.
