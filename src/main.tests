@@ -749,3 +749,67 @@ test "a shutdown promptly answers every request that has arrived" (ann: Presses,
     }
   })
 }
+
+// ## Waiting for a halt
+
+// Sends the requests in one write. The first has to be one that isn't answered yet.
+fn queue(connection: Str, requests: [Str]) {
+  expect write_bytes(connection, "{requests.join("\n")}\n", 10ms).bytes().is_empty()
+}
+
+// Sends the text in one write, and reads until that many replies have come.
+fn exchange(connection: Str, text: Str, count: Int) -> List<Text> {
+  replies = scenarios.write_bytes_until(connection, text, 5m, reply => {
+    reply.bytes().count(byte => byte == '\n') >= count
+  })
+
+  replies.bytes().utf8_lossy().lines().map(line => copy line)
+}
+
+fn next_reply(connection: Str) -> Text { exchange(connection, "", 1).join("\n") }
+
+test "remotes that are waiting hear of a stop, even if a lesson begins straight afterwards" {
+  with_server(() => {
+    for request in ["LOAD CANASTA", "SHUFFLE 2 2"] { _ = send(request) }
+    for name in ["remote", "third"] { queue(name, ["WAIT"]) }
+    _ = exchange("other", "STOP\nTEACH KH KH / 4C 5D\nWAIT\n", 2)
+    for name in ["remote", "third"] { expect next_reply(name) == "OK idle hopper=108 deck=108" }
+    expect send("STATUS").starts_with("OK reading ")
+
+    expect send("WAIT") == "OK playing hands=2,2 waiting=1,2 pile=104"
+    expect next_reply("other") == "OK playing hands=2,2 waiting=1,2 pile=104"
+  })
+}
+
+test "a remote that's waiting hears of its own deal's stop, and not of the next one's" {
+  with_server(() => {
+    for request in ["LOAD CANASTA", "SHUFFLE 2 2"] { _ = send(request) }
+    queue("remote", ["WAIT"])
+    _ = exchange("other", "STOP\nREMOVE QS\nPLAY 4\nSTOP\n", 4)
+    expect next_reply("remote") == "OK idle hopper=108 deck=108"
+    expect send("STATUS") == "OK idle hopper=107 deck=108"
+  })
+}
+
+// Returns the reply to a WAIT, when another remote's request is accepted as soon as the deal halts.
+fn wait_overtaken_by(request: Str) -> Text {
+  queue("other", ["WAIT", request])
+  reply = send("WAIT")
+  expect exchange("other", "", 2)[1].starts_with("OK ")
+  reply
+}
+
+test "a remote that's waiting hears of a mismatch that's put right at once" {
+  with_server(() => {
+    for request in ["LOAD CANASTA", "REMOVE QS", "SHUFFLE 2 2"] { _ = send(request) }
+    expect wait_overtaken_by("LOAD QS") == "OK mismatch hopper=107 deck=108 missing=QS extra=-"
+  })
+}
+
+test "a remote that's waiting hears of a jam that's cleared at once, and a game that's ended" {
+  with_server(() => {
+    for request in ["LOAD CANASTA", "JAM HARD 150", "SHUFFLE 3 2"] { _ = send(request) }
+    expect wait_overtaken_by("CLEAR") == "OK jammed pass=2/6 fed=42/108 retries=0"
+    expect wait_overtaken_by("END") == "OK playing hands=2,2,2 waiting=1,2,3 pile=102"
+  })
+}
