@@ -813,3 +813,53 @@ test "a remote that's waiting hears of a jam that's cleared at once, and a game 
     expect wait_overtaken_by("END") == "OK playing hands=2,2,2 waiting=1,2,3 pile=102"
   })
 }
+
+// The ways in which a deal of AS KH 2C 3D can halt. A stop comes before anything else would.
+table Halt | stack: Str    | jam: Str | status: Str {
+  stop     | "AS KH 2C 3D" | "OFF"    | "idle hopper=4 deck=4"
+  hard_jam | "AS KH 2C 3D" | "HARD 6" | "jammed pass=2/3 fed=2/4 retries=0"
+  mismatch | "AS KH 2C JK" | "OFF"    | "mismatch hopper=4 deck=4 missing=3D extra=JK"
+  finish   | "AS KH 2C 3D" | "OFF"    | "playing hands=1,1 waiting=1,2 pile=2"
+  retried  | "AS KH 2C 3D" | "SOFT 6" | "playing hands=1,1 waiting=1,2 pile=2"
+}
+
+table Meddling | requests: Str {
+  stop         | "STOP"
+  clear        | "CLEAR"
+  lose_card    | "CLEAR LOST"
+  end          | "END"
+  load         | "LOAD JK"
+  take_hand    | "TAKE 1 walter-key"
+  draw         | "DRAW walter-key"
+  teach        | "TEACH AS KH"
+  stopped_deal | "TEACH AS KH\nSTOP"
+  jammed_deal  | "JAM HARD 1\nTEACH AS KH\nWAIT"
+  whole_deal   | "TEACH AS KH\nWAIT"
+}
+
+type RemoteCount = Int where 1 <= it <= 3
+type Burst = List<Meddling> where it.size <= 8
+type Round { halt: Halt, waiting: RemoteCount, afterwards: Burst }
+type Rounds = List<Round> where 1 <= it.size <= 3
+
+test "however a deal halts, and whatever comes next, all who waited hear of that halt" (
+  rounds: Rounds,
+) {
+  scenarios.run(main, settings: ["--listen", "127.0.0.1:8090", "--card-time", "200ms"], () => {
+    for Round { halt, waiting, afterwards } in rounds {
+      _ = exchange("other", "CLEAR\nSTOP\nEND\nUNLOAD\nDECK AS KH 2C 3D\n", 5)
+      _ = exchange("other", "LOAD {halt.stack}\nJAM {halt.jam}\nSHUFFLE 2 1\n", 3)
+
+      // The meddler's requests follow its own STOP or WAIT, so they run as soon as the deal halts.
+      first = if halt is :stop { "STOP" } else { "WAIT" }
+      burst = "{first}\n{afterwards.map(meddling => "{meddling.requests}\n").join("")}"
+      names = List.filled_by(waiting, number => "remote-{number}")
+      if halt is not :stop { queue("other", burst.lines()) }
+      for name in names { queue(name, ["WAIT"]) }
+      replies = exchange("other", if halt is :stop { burst } else { "" }, burst.count("\n"))
+
+      expect replies[0] == "OK {halt.status}"
+      for name in names { expect next_reply(name) == "OK {halt.status}" }
+    }
+  })
+}
