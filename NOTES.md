@@ -16,6 +16,7 @@
 10. During play, every card of the deck is in exactly one place: a hand, a draw, face up or the pile.
 11. `LEFT` never promises a draw that the machine then refuses with `pile_empty`.
 12. Asking how many draws are left changes nothing.
+13. If I'm waiting for a deal, I'm told how that deal halted, and never about a later one.
 
 ## Other rules
 The owner has decided these six.
@@ -23,7 +24,7 @@ The owner has decided these six.
 - Nothing is saved. The server simulates one machine, in memory, and starts empty.
 - The cards that a teaching deal doesn't name are shuffled, and go under the named part of the draw pile.
 - A mismatch names a lost card. So after `JAM HARD` and `CLEAR LOST`, a caller learns one card of a teaching deal, and that deal ends.
-- There's no game number. Any caller can `STOP` or `END`, and a request that's repeated after the next game has begun acts on that game.
+- There's no game number. Any caller can `STOP` or `END`, and a request that's repeated after the next game has begun acts on that game. So a caller can replace a shuffle with hands that it has chosen, and only the remotes that were waiting hear of the stop.
 - A seat that isn't a number from 1 to 1,000 is `bad_arguments`, for `DRAW` as for `TAKE`. Only those numbers can be `no_such_seat`.
 
 The rest were decided here.
@@ -40,4 +41,4 @@ The rest were decided here.
 - After `END`, or a `STOP` or `CLEAR` once sorting has begun, the cards go back in the order of the declared deck, so that the hopper doesn't show the deal.
 - A blank line counts as an unknown command.
 - A connection is closed after four silent hours, or if one line takes 30 seconds to arrive. The machine carries on without it.
-- A shutdown abandons the deal, and answers the requests that have arrived. Each `WAIT` gets the status as it stands.
+- A shutdown abandons the deal, and answers the requests that have arrived. Each `WAIT` gets the status as it stands, unless its deal has already halted.

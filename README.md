@@ -49,7 +49,7 @@ A card is a rank (`A`, `2` to `10`, `J`, `Q`, `K`) and a suit (`C`, `D`, `H`, `S
 | Request | When | What it does |
 |-|-|-|
 | `STATUS` | any time | Nothing but reply. |
-| `WAIT` | any time | Replies once the machine isn't moving cards, or after a minute. |
+| `WAIT` | any time | Replies when the machine next halts, or after a minute. If it's at rest, the reply comes at once. |
 | `DECK cards` | between deals | Declares the proper deck, which is `CANASTA` at first. |
 | `LOAD cards` | between deals | Adds cards to the hopper, to be fed in that order. |
 | `REMOVE cards` | between deals | Takes those cards out of the hopper. |
@@ -64,6 +64,10 @@ A card is a rank (`A`, `2` to `10`, `J`, `Q`, `K`) and a suit (`C`, `D`, `H`, `S
 | `TABLE` | in play | Shows the face-up cards. |
 | `LEFT` | in play | Says how many draws are left. |
 | `END` | in play | Ends the game, and puts every card back in the hopper. |
+
+**Waiting.** A `WAIT` that finds the machine moving cards gets the status at the moment when it next halts, whatever any remote sends afterwards. A halt is a `STOP`, a hard jam, a mismatch or a finished deal, but not a soft jam. Every remote that was waiting gets the same reply. The machine may have moved on by the time that arrives, and `STATUS` says where it is now. A `WAIT` that runs its minute or meets a shutdown gets the status as it stands.
+
+There's no game number, so a remote that wasn't waiting at the halt isn't told of it. That includes one that's between its `SHUFFLE` and its `WAIT`, or between two `WAIT`s. Any caller can `STOP` or `END`, and then `TEACH`. So a caller can replace a shuffle with hands that it has chosen, and the status looks the same for both.
 
 **Keys.** A key is a word of 8 to 64 bytes that the remote makes up at random, for each hand and for each draw. It has to be text, so write random bytes in hex. Until `END`, the same key shows the same cards again and takes no more, so it's safe to repeat a `TAKE` or a `DRAW` after a lost reply or a double press. A repeated `LOAD` or `REMOVE` acts again.
 

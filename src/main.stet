@@ -10,6 +10,7 @@ import ./completion
 import ./deal { Deal }
 import ./machine { Machine }
 import ./reply
+import ./room { Room }
 import ./secrecy
 import ./sorter { PocketCount }
 import ./state { Shared }
@@ -37,7 +38,7 @@ data Options is cli.Cli {
 // The exit code is 2 for a bad option, and 1 for any other failure.
 fn main() {
   options = cli.read<Options>("dealer")
-  with Shared = shared_state.new(Machine(options.pockets)) {
+  with Shared = shared_state.new(Room(Machine(options.pockets)), Room.visit_tables) {
     has_listened = listener.serve(
       options.listen.host,
       options.listen.port,

@@ -38,25 +38,26 @@ fn error_line(refusal: Refusal) -> Text { "ERR {refusal.name} {refusal.sentence}
 fn run_command(edit connection: listener.Connection, command: Command) -> Text {
   match command {
     :status => current_status()
-    :wait => {
-      wait_while_running(edit connection)
-      current_status()
-    }
+    :wait => wait_for_halt(edit connection)
     else => state.change((edit machine) => carry_out(edit machine, command))
   }
 }
 
 // This only reads, so it doesn't pay for a draft of the machine.
-fn current_status() -> Text { shared_state.read(Shared, machine => status.line(machine)) }
+fn current_status() -> Text { shared_state.read(Shared, room => status.line(room.machine)) }
 
 // Waits a second at a time, so as to notice a shutdown.
-fn wait_while_running(edit connection: listener.Connection) {
+fn wait_for_halt(edit connection: listener.Connection) -> Text {
+  // This comes first, since the machine could halt during the flush.
+  waiter = state.begin_wait() else return current_status()
   connection.flush()
   for _ in 0..max_wait_seconds {
-    if listener.is_draining() { return }
-    outcome = connection.wait_for(state.started_or_stopped, 1s, () => not state.is_running())
-    if outcome is :condition_met { return }
+    if listener.is_draining() { break }
+    outcome = connection.wait_for(state.started_or_stopped, 1s, () => waiter.has_halt())
+    if outcome is :condition_met { break }
   }
+
+  waiter.status()
 }
 
 pub fn send_goodbye(socket: net.Conn, reason: listener.EndReason) {
