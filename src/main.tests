@@ -863,3 +863,55 @@ test "however a deal halts, and whatever comes next, all who waited hear of that
     }
   })
 }
+
+// ## A draw's key and its seat
+
+test "a key that has drawn for one seat is refused for another, until the game ends" {
+  with_server(() => {
+    _ = send("LOAD CANASTA")
+    expect status_after("TEACH KH / 9S PILE 8D QS 3D 5H OPEN")
+      == "OK playing hands=1,1 waiting=1,2 pile=105"
+    expect send("DRAW 1 draw-0001") == "OK cards QS"
+    for name in ["other", "remote"] {
+      expect send_on(name, "DRAW 2 draw-0001")
+        == "ERR key_in_use That key has already been used, so draw with a new one."
+      expect send_on(name, "DRAW 3 draw-0001").starts_with("ERR no_such_seat ")
+      expect send_on(name, "DRAW draw-0001").starts_with("ERR seat_needed ")
+    }
+
+    expect send("STATUS") == "OK playing hands=1,1 waiting=1,2 pile=104"
+    expect send("TABLE") == "OK table up=8D frozen=no threes=-/-"
+    expect send("DRAW 1 draw-0001") == "OK cards QS"
+    expect send("DRAW 2 draw-0002") == "OK cards 5H"
+    expect send("TAKE 2 draw-0001") == "OK cards 9S"
+
+    _ = send("END")
+    _ = status_after("TEACH KH / 9S PILE 8D QS")
+    expect send("TAKE 1 draw-0001") == "OK cards KH"
+    expect send("DRAW 2 draw-0001") == "OK cards 8D"
+  })
+}
+
+test "without OPEN, a key belongs to a seat only if its first draw named one" {
+  with_server(() => {
+    _ = send("LOAD CANASTA")
+    expect status_after("TEACH KH / 9S PILE 8D QS") == "OK playing hands=1,1 waiting=1,2 pile=106"
+    for seat in ["2", ""] { expect send("DRAW {seat} draw-0001") == "OK cards 8D" }
+    expect refusal_of("DRAW 1 draw-0001") == "key_in_use"
+    for seat in ["", "1", "2"] { expect send("DRAW {seat} draw-0002") == "OK cards QS" }
+    expect send("STATUS") == "OK playing hands=1,1 waiting=1,2 pile=104"
+  })
+}
+
+test "a key keeps its seat even if it drew no card, and the pile is empty" {
+  with_server(() => {
+    for request in ["DECK AS KS 9C 3H", "LOAD 3H 9C KS AS"] { _ = send(request) }
+    expect status_after("TEACH AS / KS PILE 9C 3H OPEN")
+      == "OK playing hands=1,1 waiting=1,2 pile=1"
+    expect send("DRAW 2 draw-0003") == "OK cards -"
+    expect refusal_of("DRAW 1 draw-0003") == "key_in_use"
+    expect send("DRAW 2 draw-0003") == "OK cards -"
+    expect refusal_of("DRAW 1 draw-0004") == "pile_empty"
+    expect send("TABLE") == "OK table up=9C frozen=no threes=-/3H"
+  })
+}
