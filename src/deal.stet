@@ -124,6 +124,21 @@ pub spec fn Deal.is_after_drawing(self, before: Deal, seat: Size?, key: PickupKe
     }
 }
 
+// **A card that was drawn for one seat is never given to a draw that names another,** whatever its
+// key, and however much later it comes. A deck has duplicates, so a card is known here by its place
+// among the draws. The seat that drew it can always see it again.
+pub proof fn Deal.card_stays_with_its_seat(self, before: Deal, seat: Size, key: PickupKey, later: Deal) {
+  require not before.has_drawn(key) and before.may_draw(seat, key)
+  require @is_after_drawing(before, seat, key) and later.follows(self)
+  claim every asker: Size, asking_key: PickupKey {
+    if later.draw_keys.find(asking_key) == before.draw_keys.size {
+      later.may_draw(asker, asking_key) == (asker == seat)
+    }
+  }
+
+  claim later.draw_keys.find(key) == before.draw_keys.size
+}
+
 // All the cards, as they were delivered.
 pub spec fn Deal.dealt(self) -> [Card] { @order }
 

@@ -27,6 +27,7 @@ type Model {
   up: List<Text> = [],
   threes: List<List<Text>>,
   draws: Map<Int, Text> = Map(),
+  drawn_for: Map<Int, Int> = Map(),  // the seat that each key first named, if its draw named one
 }
 
 fn is_red_three(code: Str) -> Bool { code is "3D" | "3H" }
@@ -59,10 +60,12 @@ fn Model.answer(edit self, press: Press) -> Text {
     :take_hand(seat) | :draw(some(seat), _) if seat > @hands.size => "no_such_seat"
     :take_hand(seat) => "cards {@hands[seat - 1].join(" ")}"
     :draw(none, _) if @is_opened => "seat_needed"
+    :draw(some(seat), key) if @drawn_for.get(key) is some(owner) and owner != seat => "key_in_use"
     :draw(seat, key) => {
       if not @draws.has(key) {
         if @pile.is_empty() { return "pile_empty" }
         @draws[key] = @next_card((seat else 1) - 1)
+        if seat is some(named) { @drawn_for[key] = named }
       }
 
       "cards {@draws[key]}"
