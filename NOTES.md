@@ -17,6 +17,7 @@
 11. `LEFT` never promises a draw that the machine then refuses with `pile_empty`.
 12. Asking how many draws are left changes nothing.
 13. If I'm waiting for a deal, I'm told how that deal halted, and never about a later one.
+14. A card that was drawn for one seat is never given to a draw that names another.
 
 ## Other rules
 The owner has decided these six.

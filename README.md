@@ -71,13 +71,15 @@ There's no game number, so a remote that wasn't waiting at the halt isn't told o
 
 **Keys.** A key is a word of 8 to 64 bytes that the remote makes up at random, for each hand and for each draw. It has to be text, so write random bytes in hex. Until `END`, the same key shows the same cards again and takes no more, so it's safe to repeat a `TAKE` or a `DRAW` after a lost reply or a double press. A repeated `LOAD` or `REMOVE` acts again.
 
+Once a key has drawn for a named seat, a `DRAW` with that key for a different seat is refused with `key_in_use`, even if it drew no card or the pile is now empty. `seat_needed` and `no_such_seat` come first. In a game that wasn't opened, a repeat that names no seat gets the same card, and a draw that was first made without a seat belongs to none, so a repeat may name any that was dealt. The keys of `TAKE` and of `DRAW` don't affect each other.
+
 **Opened games.** With `OPEN`, the cards are delivered as usual, and `TEACH` names them as delivered. Then, at once and before any hand can be taken:
 1. The pile's top card is turned up. While the last one turned is a joker, a two or a red three (`3D` or `3H`), another is turned onto it, and that freezes the discard pile.
 2. Seat by seat, and through each hand from its first card, each red three is laid face up for that seat. The pile's top card takes its place, and is laid out and replaced too if it's a red three.
 
 So that this never runs out of cards, the deal is refused with `deck_too_small` unless the hands leave more cards than the deck has jokers, twos and red threes together.
 
-A draw lays out any red threes on top of the pile for its seat, and gives the card under them. If there's none, the reply is `OK cards -`. The same key gets the same reply, whichever dealt seat it names. A draw without a seat is refused with `seat_needed`.
+A draw lays out any red threes on top of the pile for its seat, and gives the card under them. If there's none, the reply is `OK cards -`. A draw without a seat is refused with `seat_needed`.
 
     > TEACH KH 3H 7C / 3D 9S 3D PILE JK 3H 8D 4C 5C 6C QS OPEN
     OK reading pass=1/6 fed=0/108 retries=0

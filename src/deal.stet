@@ -21,8 +21,10 @@ pub type Deal {
   drawn: List<Card> = [],
   hand_keys: List<PickupKey?>,      // the key that took each hand
   draw_keys: List<PickupKey> = [],  // the key that made each draw
+  draw_seats: List<Size?> = [],     // the seat that each draw first named, if any
 }
   claim @hand_keys.size == @hand_sizes.size and @hands.size == @hand_sizes.sum()
+  claim @draw_seats.size == @draw_keys.size
   claim @hands.size + @upcards.size + @threes.size + @drawn.size <= @order.size
 
   // Only the last draw can go without a card, when the pile ends on red threes.
@@ -61,6 +63,7 @@ pub spec fn Deal.follows(self, before: Deal) -> Bool {
     and before.drawn.is_prefix_of(@drawn)
     and @hand_keys.size == before.hand_keys.size
     and before.draw_keys.is_prefix_of(@draw_keys)
+    and before.draw_seats.is_prefix_of(@draw_seats)
     and every seat, key in before.hand_keys { key is none or @hand_keys[seat] == key }
 }
 
@@ -76,6 +79,16 @@ pub spec fn Deal.drawn_by(self, key: PickupKey) -> Card? {
 
 pub spec fn Deal.has_drawn(self, key: PickupKey) -> Bool { @draw_keys.has(key) }
 
+// The seat that a key has drawn for. There's none if its first draw didn't name one.
+pub spec fn Deal.seat_of(self, key: PickupKey) -> Size? {
+  depth = @draw_keys.find(key) else return none
+  @draw_seats[depth]
+}
+
+pub spec fn Deal.has_drawn_for_another(self, seat: Size?, key: PickupKey) -> Bool {
+  seat is some(named) and @seat_of(key) is some(owner) and owner != named
+}
+
 pub spec fn Deal.is_untouched(self) -> Bool {
   @draw_keys.is_empty() and every holder in @hand_keys { holder is none }
 }
@@ -90,6 +103,7 @@ pub spec fn Deal.is_after_taking(self, before: Deal, seat: Int, key: PickupKey) 
   @follows(before)
     and @is_held_by(seat, key)
     and @draw_keys == before.draw_keys
+    and @draw_seats == before.draw_seats
     and @drawn == before.drawn
     and @threes == before.threes
     and every other, holder in before.hand_keys { other == seat or @hand_keys[other] == holder }
@@ -98,6 +112,7 @@ pub spec fn Deal.is_after_taking(self, before: Deal, seat: Int, key: PickupKey) 
 pub spec fn Deal.may_draw(self, seat: Size?, key: PickupKey) -> Bool {
   (if seat is some(named) { named < @hand_sizes.size } else { not @is_opened })
     and (@draw_keys.has(key) or not @pile().is_empty())
+    and not @has_drawn_for_another(seat, key)
 }
 
 // The cards that the next draw has to lay out.
@@ -116,6 +131,7 @@ pub spec fn Deal.is_after_drawing(self, before: Deal, seat: Size?, key: PickupKe
       self == before
     } else {
       @draw_keys == before.draw_keys + [key]
+        and @draw_seats == before.draw_seats + [seat]
         and @threes.size == before.threes.size + laid.size
         and (every at, three in @threes[before.threes.size..] {
           three.card == laid[at] and seat == three.seat
@@ -127,7 +143,13 @@ pub spec fn Deal.is_after_drawing(self, before: Deal, seat: Size?, key: PickupKe
 // **A card that was drawn for one seat is never given to a draw that names another,** whatever its
 // key, and however much later it comes. A deck has duplicates, so a card is known here by its place
 // among the draws. The seat that drew it can always see it again.
-pub proof fn Deal.card_stays_with_its_seat(self, before: Deal, seat: Size, key: PickupKey, later: Deal) {
+pub proof fn Deal.card_stays_with_its_seat(
+  self,
+  before: Deal,
+  seat: Size,
+  key: PickupKey,
+  later: Deal,
+) {
   require not before.has_drawn(key) and before.may_draw(seat, key)
   require @is_after_drawing(before, seat, key) and later.follows(self)
   claim every asker: Size, asking_key: PickupKey {
@@ -165,9 +187,10 @@ pub spec fn Deal.looks_like(self, other: Deal) -> Bool {
     and @hand_keys.map(key => key is none) == other.hand_keys.map(key => key is none)
 }
 
-// Whether a key holds the same seats, and the same place in the pile, in both deals.
+// Whether a key holds the same hands in both deals, and has made the same draw for the same seat.
 pub spec fn Deal.agrees_on(self, other: Deal, key: PickupKey) -> Bool {
   @draw_keys.find(key) == other.draw_keys.find(key)
+    and @seat_of(key) == other.seat_of(key)
     and every seat in 0..@hand_keys.size { @is_held_by(seat, key) == other.is_held_by(seat, key) }
 }
 
@@ -276,10 +299,13 @@ pub fn Deal.draw(edit self, seat: Size?, key: PickupKey) -> Card? {
   claim succeeds == (old self).may_draw(seat, key)
   claim (fails Refusal.no_such_seat) == (seat is some(named) and named >= @hand_sizes.size)
   claim (fails Refusal.seat_needed) == (seat is none and @is_opened)
+  claim (fails Refusal.key_in_use)
+    == (not (fails Refusal.no_such_seat) and (old self).has_drawn_for_another(seat, key))
   claim if fails Refusal.pile_empty { (old self).promised_draws() == 0 }
   claim succeeds
     or (fails Refusal.no_such_seat)
     or (fails Refusal.seat_needed)
+    or (fails Refusal.key_in_use)
     or (fails Refusal.pile_empty)
   claim if succeeds {
     @is_after_drawing(old self, seat, key) and @drawn_by(key) == result
@@ -287,11 +313,19 @@ pub fn Deal.draw(edit self, seat: Size?, key: PickupKey) -> Card? {
 
   if seat is some(named) and named >= @hand_sizes.size { fail Refusal.no_such_seat }
   if seat is none and @is_opened { fail Refusal.seat_needed }
-  if @draw_keys.find(key) is some(depth) { return @drawn.get(depth) }
+  if @draw_keys.find(key) is some(depth) {
+    if seat is some(named) and @draw_seats[depth] is some(owner) and owner != named {
+      fail Refusal.key_in_use
+    }
+
+    return @drawn.get(depth)
+  }
+
   if @pile_size() == 0 { fail Refusal.pile_empty }
 
   pile = @order[@order.size - @pile_size()..]
   @draw_keys.push(key)
+  @draw_seats.push(seat)
   for depth, card in pile {
     invariant @drawn == old @drawn and (depth == 0 or @is_opened)
     invariant @threes.size == old @threes.size + depth and (old @threes).is_prefix_of(@threes)

@@ -261,7 +261,8 @@ test "a draw may name a seat, which has to be one that was dealt" {
     expect refusal_of("DRAW 1 mabel-key") == "not_in_play"
     for request in ["DECK AS KH 3D", "LOAD AS KH 3D", "TEACH AS / KH", "WAIT"] { _ = send(request) }
     expect refusal_of("DRAW 3 mabel-key") == "no_such_seat"
-    for seat in ["2", "", "1"] { expect send("DRAW {seat} mabel-key") == "OK cards 3D" }
+    for seat in ["2", ""] { expect send("DRAW {seat} mabel-key") == "OK cards 3D" }
+    expect refusal_of("DRAW 1 mabel-key") == "key_in_use"
     for key in ["mabel-key", "walter-key"] { expect refusal_of("DRAW 3 {key}") == "no_such_seat" }
     expect refusal_of("DRAW 1 walter-key") == "pile_empty"
     expect refusal_of("DRAW 1 short") == "bad_key"
@@ -389,12 +390,13 @@ test "in an opened game, a draw needs a seat, and lays out red threes for it" {
       == "OK playing hands=2,2 waiting=1,2 pile=101"
     expect send("TABLE") == "OK table up=3S frozen=no threes=3D,3H/-"
     expect send("TAKE 1 seat-one-2") == "OK cards 2C AS"
-    for seat in ["2", "1"] {
+    for _ in 0..2 {
       expect refusal_of("DRAW draw-0002") == "seat_needed"
       expect refusal_of("DRAW 3 draw-0002") == "no_such_seat"
-      expect send("DRAW {seat} draw-0002") == "OK cards JK"
+      expect send("DRAW 2 draw-0002") == "OK cards JK"
     }
 
+    expect refusal_of("DRAW 1 draw-0002") == "key_in_use"
     expect send_on("other", "TABLE") == "OK table up=3S frozen=no threes=3D,3H/3D,3H"
     expect send("STATUS") == "OK playing hands=2,2 waiting=2 pile=98"
     expect send("DRAW 1 draw-0003") == "OK cards 5H"
@@ -913,5 +915,18 @@ test "a key keeps its seat even if it drew no card, and the pile is empty" {
     expect send("DRAW 2 draw-0003") == "OK cards -"
     expect refusal_of("DRAW 1 draw-0004") == "pile_empty"
     expect send("TABLE") == "OK table up=9C frozen=no threes=-/3H"
+  })
+}
+
+test "when two seats draw at once with the same key, only one gets the card" {
+  with_server(() => {
+    open_with_pile("7D 3D 2C")
+    draws = simulate(only: [], () => {
+      tasks.map(["1", "2"], seat => send_on(seat, "DRAW {seat} draw-0001"))
+    })
+
+    [refused, given] = draws.sorted() else panic("there are two seats")
+    expect refused.starts_with("ERR key_in_use ") and given == "OK cards 7D"
+    expect send("STATUS") == "OK playing hands=1,1 waiting=1,2 pile=2"
   })
 }

@@ -12,6 +12,7 @@ pub table Refusal | sentence: Str {
   no_such_seat    | "No hand was dealt to that seat."
   seat_needed     | "Say which seat is drawing."
   hand_taken      | "Someone else has taken that hand."
+  key_in_use      | "That key has already been used, so draw with a new one."
   pile_empty      | "The draw pile is empty."
   busy            | "The machine is dealing."
   jammed          | "A card is stuck, and has to be cleared."
