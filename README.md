@@ -10,7 +10,7 @@ A TCP server that simulates a tabletop card dealer, for whoever builds its large
 All connections share one machine, which starts empty and isn't saved. There's no sign-in or encryption, so listen only where you trust every caller.
 
 ## A session
-Connect with `nc 127.0.0.1 7000`, and type the lines that follow `>`.
+Connect with `nc 127.0.0.1 7000`, and type the lines that follow `>`, but with keys of your own (see **Keys** below).
 
     > LOAD CANASTA
     OK idle hopper=108 deck=108
@@ -32,9 +32,9 @@ Connect with `nc 127.0.0.1 7000`, and type the lines that follow `>`.
     OK reading pass=1/6 fed=0/108 retries=0
     > WAIT
     OK playing hands=3,3 waiting=1,2 pile=102
-    > TAKE 1 mabel-4f9c21
+    > TAKE 1 be20cf8032ad3dc094bf1f97414ddfcb
     OK cards KH KH JK
-    > DRAW mabel-b70e55
+    > DRAW e6c92659c10b1bf74cf260b4ff549dcd
     OK cards 3H
     > STATUS
     OK playing hands=3,3 waiting=2 pile=101
@@ -69,7 +69,9 @@ A card is a rank (`A`, `2` to `10`, `J`, `Q`, `K`) and a suit (`C`, `D`, `H`, `S
 
 There's no game number, so a remote that wasn't waiting at the halt isn't told of it. That includes one that's between its `SHUFFLE` and its `WAIT`, or between two `WAIT`s. Any caller can `STOP` or `END`, and then `TEACH`. So a caller can replace a shuffle with hands that it has chosen, and the status looks the same for both.
 
-**Keys.** A key is a word of 8 to 64 bytes that the remote makes up at random, for each hand and for each draw. It has to be text, so write random bytes in hex. Until `END`, the same key shows the same cards again and takes no more, so it's safe to repeat a `TAKE` or a `DRAW` after a lost reply or a double press. A repeated `LOAD` or `REMOVE` acts again.
+**Keys.** The remote makes up a key for each hand and for each draw. **Make each key from 16 fresh bytes of the system's secure random numbers, written as 32 hex digits.** Don't copy the keys in these examples. The machine can't tell whether a key is random, so it accepts any word of 8 to 64 bytes, with no limit on guesses. A short key can be guessed in seconds, and whoever guesses it sees your cards.
+
+Until `END`, the same key shows the same cards again and takes no more, so it's safe to repeat a `TAKE` or a `DRAW` after a lost reply or a double press. A repeated `LOAD` or `REMOVE` acts again.
 
 Once a key has drawn for a named seat, a `DRAW` with that key for a different seat is refused with `key_in_use`, even if it drew no card or the pile is now empty. `seat_needed` and `no_such_seat` come first. In a game that wasn't opened, a repeat that names no seat gets the same card, and a draw that was first made without a seat belongs to none, so a repeat may name any that was dealt. The keys of `TAKE` and of `DRAW` don't affect each other.
 
@@ -87,9 +89,9 @@ A draw lays out any red threes on top of the pile for its seat, and gives the ca
     OK playing hands=3,3 waiting=1,2 pile=96
     > TABLE
     OK table up=JK,3H,8D frozen=yes threes=3H/3D,3D
-    > TAKE 1 mabel-4f9c21
+    > TAKE 1 cb1feac80dedf665954f8725ea1145f9
     OK cards KH 4C 7C
-    > DRAW 1 mabel-b70e55
+    > DRAW 1 bf1d8808e58a44a4dbb6af3e1c05d033
     OK cards QS
 
 `up` lists the cards in the order turned. `threes` gives each seat's in the order laid out, with `/` between seats. The machine doesn't follow discards or melds, so `up` and `frozen` stay as they were at the opening. A game that wasn't opened has nothing face up.
@@ -124,7 +126,7 @@ These hold for every deck, stack and number of pockets. They're about what the m
 - **Order.** A prepared deal delivers each seat its hand, and the pile its top cards, in the order that was asked for, whatever order went in. Without `OPEN`, that's how they're picked up.
 - **Opening.** An opening never runs out of cards. It turns cards from the top of the pile as far as the first that isn't a joker, a two or a red three. It lays out only red threes, and leaves every other card of a hand where it was delivered.
 - **Red threes.** In an opened game, no hand and no draw gives a red three.
-- **Secrecy.** During play, no reply or refusal gives away a face-down card or another remote's key. A caller sees only the cards that its own key picks up, and those that are face up. After `END`, the machine keeps no trace of the deal's order. After `STOP` or `CLEAR`, the hopper doesn't show that order either, apart from which card was lost. The proof doesn't cover how long a reply takes, or a caller who guesses a key. Nothing limits guesses, so make keys long and random.
+- **Secrecy.** During play, no reply or refusal gives away a face-down card or another remote's key. A caller sees only the cards that its own key picks up, and those that are face up. After `END`, the machine keeps no trace of the deal's order. After `STOP` or `CLEAR`, the hopper doesn't show that order either, apart from which card was lost. The proof doesn't cover how long a reply takes, or a caller who guesses a key. Nothing limits guesses, so make keys by the rule above.
 - **No card goes astray.** `LOAD` and `REMOVE` add or take just the cards that they name, `UNLOAD` takes them all, and `CLEAR LOST` loses one copy of the stuck card. Nothing else loses or doubles a card. During play, every card of the deck is in exactly one place: a hand, a draw, face up or the pile.
 - **Completion.** Between deals, a request that fits the deck is accepted. If the stack is the deck, it's dealt in a fixed number of passes, counted from the start or the last `CLEAR`. That supposes that the motor keeps running, the system supplies random numbers, a hard jam gets a plain `CLEAR`, and nobody stops the deal or keeps planning jams.
 - **Picking up.** A game begins with nothing taken or drawn, and only `END` ends it. A hand goes to the first key that asks for it and to no other. A new key draws the top card, once an opened game has laid out any red threes on top for that seat. That key never gets a different card, and moves nothing more. `TAKE` and `DRAW` pick up nothing else, and `TABLE` changes nothing.

@@ -7,7 +7,7 @@ import ./opening { LaidThree, Opening, red_threes }
 import ./refusal { Refusal }
 import ./request { Count }
 
-// It's long enough that two remotes won't choose the same one by counting from 1.
+// Only its size can be checked. README.md says how to make one that can't be guessed.
 pub type PickupKey = Text where 8 <= it.size <= 64
 
 // Seats are numbered from 0 here.
