@@ -1,7 +1,7 @@
 # Notes
 
 ## Open questions
-- **May `LEFT` give away whether the pile's bottom card is a red three?** It's taken that it may not, by rule 3. Red threes at the bottom of an opened pile take a draw of their own, which gives no card. So an exact count would be 1 for `3D 2C` and 2 for `2C 3D`, and any remote could tell which it was. `LEFT` says 1 for both: it leaves that last draw out until only red threes remain, which the face-up cards already tell. In those games it's one too low until then, and says 1 twice.
+None.
 
 ## Rules that must always hold
 1. Nobody gets a hand until the cards are exactly the declared deck, counting duplicates.
@@ -20,13 +20,14 @@
 14. A card that was drawn for one seat is never given to a draw that names another.
 
 ## Other rules
-The owner has decided these six.
+The owner has decided these seven.
 - There's no sign-in. Whoever asks first gets a hand, nobody else can see it afterwards, and the status shows that it's gone.
 - Nothing is saved. The server simulates one machine, in memory, and starts empty.
 - The cards that a teaching deal doesn't name are shuffled, and go under the named part of the draw pile.
 - A mismatch names a lost card. So after `JAM HARD` and `CLEAR LOST`, a caller learns one card of a teaching deal, and that deal ends.
 - There's no game number. Any caller can `STOP` or `END`, and a request that's repeated after the next game has begun acts on that game. So a caller can replace a shuffle with hands that it has chosen, and only the remotes that were waiting hear of the stop.
 - A seat that isn't a number from 1 to 1,000 is `bad_arguments`, for `DRAW` as for `TAKE`. Only those numbers can be `no_such_seat`.
+- Hiding the bottom card comes before an exact count. So when an opened pile ends on a red three, `LEFT` is one too low until only red threes remain.
 
 The rest were decided here.
 - The number of passes depends only on the size of the deck and the number of pockets, so that it gives nothing away.
