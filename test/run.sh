@@ -72,6 +72,14 @@ for draws in $(seq 994 -1 1); do
 done
 expect 'LEFT' 'OK left draws=0'
 expect 'END' 'OK idle hopper=1000 deck=1000'
+
+# The most draws that two seats can make, with the longest keys. Each key keeps its seat.
+expect 'SHUFFLE 2 1' 'OK reading *'
+expect 'WAIT' 'OK playing hands=1,1 waiting=1,2 pile=998'
+keys=$(seq -f '%064g' 998)
+for key in $keys; do expect "DRAW 1 $key" 'OK cards *'; done
+for key in $keys; do expect "DRAW 2 $key" 'ERR key_in_use *'; done
+expect 'END' 'OK idle hopper=1000 deck=1000'
 expect 'UNLOAD' 'OK idle hopper=0 deck=1000'
 
 # A full hopper, with each card asked for by name as a hand of its own.
