@@ -130,7 +130,7 @@ These hold for every deck, stack and number of pockets. They're about what the m
 - **No card goes astray.** `LOAD` and `REMOVE` add or take just the cards that they name, `UNLOAD` takes them all, and `CLEAR LOST` loses one copy of the stuck card. Nothing else loses or doubles a card. During play, every card of the deck is in exactly one place: a hand, a draw, face up or the pile.
 - **Completion.** Between deals, a request that fits the deck is accepted. If the stack is the deck, it's dealt in a fixed number of passes, counted from the start or the last `CLEAR`. That supposes that the motor keeps running, the system supplies random numbers, a hard jam gets a plain `CLEAR`, and nobody stops the deal or keeps planning jams.
 - **Picking up.** A game begins with nothing taken or drawn, and only `END` ends it. A hand goes to the first key that asks for it and to no other. A new key draws the top card, once an opened game has laid out any red threes on top for that seat. That key never gets a different card, and moves nothing more. `TAKE` and `DRAW` pick up nothing else, and `TABLE` changes nothing.
-- **One card, one seat.** A card that was drawn for one seat is never given to a draw that names another, though a deck with duplicates may give that seat its own copy. The key is refused for any other dealt seat with `key_in_use`, and its own seat can repeat it until `END`. A draw that was first made without a seat belongs to none.
+- **One card, one seat.** A card that was drawn for one seat is never given to a draw that names another, though a deck with duplicates may give the other seat a second copy. The key is refused for any other seat, and its own seat can repeat it until `END`. A draw that was first made without a seat belongs to none.
 - **Waiting.** When the machine halts, its status at that moment is kept for every remote that's waiting, and nothing but a halt does that. No later command or deal changes it, and nor does another remote's `WAIT`. That a `WAIT` joins those remotes, wakes and sends what was kept for it is only tested.
 - **Draws left.** `LEFT` changes nothing. The machine's count never promises a draw that's then refused with `pile_empty`. It's the count described above, and is 0 just when the pile is empty. Each new draw, by any remote, takes one off it, unless it leaves only red threes in an opened game. Taking a hand, repeating a draw and a refused draw all leave it as it was.
 - **Fairness.** The shuffle makes every order of the unnamed cards equally likely, if the system's random numbers are fair. It shuffles the declared deck, so the way that the cards were loaded makes no difference. The order is chosen once every card has been read, and the passes deliver just that order. `CLEAR` begins again from the reading.
@@ -138,7 +138,7 @@ These hold for every deck, stack and number of pockets. They're about what the m
 
 ## What's only tested
 - That a line is parsed as the command that it spells, that this command is the one carried out, and that its reply is sent.
-- That a reply prints the right cards and numbers, in the right order and words. That includes `LEFT`'s count, `TABLE`'s seats and `frozen`, and the lists in a mismatch. Which refusal is given is only tested too, unless it's named above.
+- That a reply prints the right cards and numbers, in the right order and words. That includes `LEFT`'s count, `TABLE`'s seats and `frozen`, and the lists in a mismatch. Which refusal is given is only tested too.
 - That `STATUS` and `WAIT` send the same status line that's proved to give away no card.
 - That a `WAIT` is answered at its halt, after its minute or at a shutdown. Each kind of halt is tried with several remotes waiting, and random requests straight afterwards.
 - Which cards count as red threes, and which freeze the discard pile. That's tried for every card. The sizes of `PLAY`'s hands are tested too.
