@@ -16,6 +16,11 @@ fn send_on(connection: Str, request: Str) -> Text {
 
 fn send(request: Str) -> Text { send_on("remote", request) }
 
+// Sends each request in turn, and expects it to be accepted.
+fn set_up(requests: [Str]) {
+  for request in requests { expect send(request).starts_with("OK ") }
+}
+
 // Sends a request that should be refused, and returns the refusal's name.
 fn refusal_of(request: Str) -> Text {
   reply = send(request)
@@ -928,5 +933,58 @@ test "when two seats draw at once with the same key, only one gets the card" {
     [refused, given] = draws.sorted() else panic("there are two seats")
     expect refused.starts_with("ERR key_in_use ") and given == "OK cards 7D"
     expect send("STATUS") == "OK playing hands=1,1 waiting=1,2 pile=2"
+  })
+}
+
+// ## One server, from a mismatch to a third game
+
+test "each step of a long session leaves the machine ready for the next" {
+  with_server(() => {
+    // An empty hopper is a mismatch, which stays until the deck is changed.
+    mismatch = "OK mismatch hopper=0 deck=4 missing=KH*2,AS,JK extra=-"
+    expect send("DECK AS KH*2 JK") == "OK idle hopper=0 deck=4"
+    expect send("SHUFFLE 1 1") == "OK reading pass=1/3 fed=0/0 retries=0"
+    expect send("WAIT") == mismatch
+    expect refusal_of("REMOVE AS") == "not_in_hopper"
+    expect refusal_of("SHUFFLE 5 1") == "deck_too_small"
+    for request in ["JAM OFF", "STATUS"] { expect send(request) == mismatch }
+    expect send("DECK AS KH") == "OK idle hopper=0 deck=2"
+
+    // Losing a spare card in a jam leaves just the deck.
+    set_up(["LOAD JK AS KH", "JAM HARD 0"])
+    expect status_after("TEACH KH / AS") == "OK jammed pass=1/3 fed=0/3 retries=0"
+    expect send("CLEAR LOST") == "OK reading pass=1/3 fed=0/2 retries=0"
+    expect send("WAIT") == "OK playing hands=1,1 waiting=1,2 pile=0"
+
+    // A key is case-sensitive, and may take more than one hand.
+    expect send("TAKE 1 Seat-Key-1") == "OK cards KH"
+    expect refusal_of("TAKE 1 seat-key-1") == "hand_taken"
+    expect send("TAKE 2 Seat-Key-1") == "OK cards AS"
+
+    // A blank line closes its connection, so the END behind it doesn't run.
+    reply = write_bytes("other", "\nEND\n", 1s)
+    expect reply.bytes() == "ERR unknown_command That isn't a command.\n" and reply.is_closed()
+    expect send("STATUS") == "OK playing hands=1,1 waiting=- pile=0"
+    set_up(["END", "UNLOAD"])
+
+    // This opening uses up the whole pile.
+    set_up(["DECK 3D JK 9C 3H AS", "LOAD AS 3H 9C JK 3D"])
+    expect status_after("TEACH 3D PILE JK 9C 3H AS OPEN") == "OK playing hands=1 waiting=1 pile=0"
+    expect send("TABLE") == "OK table up=JK,9C frozen=yes threes=3D,3H"
+    expect send("LEFT") == "OK left draws=0"
+    expect refusal_of("DRAW 1 draw-0001") == "pile_empty"
+
+    // A key's size is in bytes, and this letter has two.
+    for letters in [3, 33] {
+      expect refusal_of("TAKE 1 {"é".repeat(letters)}") == "bad_key"
+    }
+
+    expect send("TAKE 1 éééé") == "OK cards AS"
+
+    // One waiter hangs up while the cards are moving, and the other still hears of the halt.
+    set_up(["END", "SHUFFLE 2 2"])
+    for name in ["remote", "third"] { queue(name, ["WAIT"]) }
+    scenarios.close("remote")
+    expect next_reply("third") == "OK playing hands=2,2 waiting=1,2 pile=1"
   })
 }
