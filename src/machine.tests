@@ -1,16 +1,15 @@
+import ./card_codes { cards_from, sorted_codes }
 import ./dice { Dice }
-
-fn parse(text: Str) -> List<Card> { cards.parse_list(text.words().list()) }
 
 fn Machine.run_until_stopped(edit self) {
   while @is_running() { @tick() }
 }
 
 test "whichever card jams, the prepared deal still comes out" {
-  order = parse("KH AS JK AS 2C KH 3D")
+  order = cards_from("KH AS JK AS 2C KH 3D")
   var machine = Machine(2)
   machine.declare(order)
-  machine.load(parse("AS AS 2C 3D KH KH JK"))
+  machine.load(cards_from("AS AS 2C 3D KH KH JK"))
   kind = each(JamKind.all)
 
   // There are five passes of seven cards.
@@ -24,15 +23,15 @@ test "whichever card jams, the prepared deal still comes out" {
 
 test "losing the only card leaves a mismatch, and an empty hopper can't jam" {
   var machine = Machine(2)
-  machine.declare(parse("AS"))
-  machine.load(parse("AS"))
+  machine.declare(cards_from("AS"))
+  machine.load(cards_from("AS"))
   machine.plan_jam(PlannedJam { kind: :hard, after: each(0..3) })
   machine.start(Request.shuffle(1, 1))
   machine.run_until_stopped()
   machine.clear_jam_and_lose_card()
   machine.plan_jam(PlannedJam { kind: :hard, after: 0 })
   machine.run_until_stopped()
-  expect machine.phase == :mismatch([], Mismatch { missing: parse("AS"), extra: [] })
+  expect machine.phase == :mismatch([], Mismatch { missing: cards_from("AS"), extra: [] })
 }
 
 // ## Fairness
@@ -40,8 +39,8 @@ test "losing the only card leaves a mismatch, and an empty hopper can't jam" {
 // A machine that's about to shuffle all of its cards into one hand.
 fn shuffling(deck: Str, stack: Str, pocket_count: PocketCount = 2) -> Machine {
   var machine = Machine(pocket_count)
-  machine.declare(parse(deck))
-  machine.load(parse(stack))
+  machine.declare(cards_from(deck))
+  machine.load(cards_from(stack))
   machine.start(Request.shuffle(1, machine.deck.size))
   machine
 }
@@ -119,8 +118,6 @@ table card_of(face: Face) -> Card {
   :joker => :joker
 }
 
-fn codes(list: [Card]) -> List<Text> { list.map(card => card.code()).sorted() }
-
 // `owned` is an outside record of which cards the machine should have.
 fn Machine.take_step(edit self, step: Step, edit owned: List<Card>) {
   match step {
@@ -159,20 +156,20 @@ fn Machine.take_step(edit self, step: Step, edit owned: List<Card>) {
 test "whatever is pressed, no card goes astray, and a complete deck can still be dealt" (
   steps: List<Step>,
 ) {
-  var machine = Machine(2), owned = parse("AS KH AS")
+  var machine = Machine(2), owned = cards_from("AS KH AS")
   machine.declare(owned)
   machine.load(owned)
   machine.start(Request.shuffle(2, 1))
   for step in steps {
     machine.take_step(step, edit owned) catch _ { continue }
-    if machine.phase is :playing(_) { expect codes(owned) == codes(machine.deck) }
+    if machine.phase is :playing(_) { expect sorted_codes(owned) == sorted_codes(machine.deck) }
   }
 
   machine.plan_jam(none)
   if machine.phase is :jammed(_, _) { machine.clear_jam() }
   machine.run_until_stopped()
   if machine.phase is :playing(_) { machine.end_play() }
-  expect codes(machine.hopper()) == codes(owned)
+  expect sorted_codes(machine.hopper()) == sorted_codes(owned)
 
   machine.remove(owned)
   machine.load(machine.deck.reversed())

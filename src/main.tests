@@ -1,6 +1,7 @@
 // These tests run the real main on a simulated network and clock.
 import tasks
 import server/scenarios { checkpoint, send_sigterm, wait, write_bytes }
+import ./card_codes { sorted_codes }
 import ./cards
 
 with scenarios
@@ -156,7 +157,7 @@ test "a game gives out the whole deck, and the next one is shuffled afresh" {
   with_server(() => {
     deal_canasta()
     first = pick_up_all(4, 64)
-    expect first.sorted() == cards.canasta.map(card => card.code()).sorted()
+    expect first.sorted() == sorted_codes(cards.canasta)
     expect send("STATUS") == "OK playing hands=11,11,11,11 waiting=- pile=0"
     expect refusal_of("DRAW one-too-many") == "pile_empty"
 
@@ -330,7 +331,7 @@ test "a teaching deal comes out as it was written, however the cards were loaded
     expect send("TAKE 3 seat-key-3") == "OK cards KS"
     expect send("DRAW draw-key-0") == "OK cards 3D"
     expect send("DRAW draw-key-1") == "OK cards JK"
-    expect pick_up_all(3, 100).sorted() == cards.canasta.map(card => card.code()).sorted()
+    expect pick_up_all(3, 100).sorted() == sorted_codes(cards.canasta)
   })
 }
 

@@ -117,13 +117,13 @@ fn send(edit machine: Machine, line: Str) -> Text {
   reply
 }
 
-fn codes(faces: [Face]) -> List<Text> { faces.map(face => copy face.code) }
+fn model_cards(faces: [Face]) -> List<Text> { faces.map(face => copy face.code) }
 
 test "a game follows the rules, opened or not" (hands: Hands, pile: Pile, presses: List<Press>) {
   var model = Model {
     is_opened: each(true, false),
-    hands: hands.map(hand => codes(hand)),
-    pile: codes(pile),
+    hands: hands.map(hand => model_cards(hand)),
+    pile: model_cards(pile),
     threes: List.filled(hands.size, List<Text>()),
   }
 

@@ -1,13 +1,12 @@
+import ./card_codes { cards_from }
 import ./refusal { Refusal }
-
-fn parse(text: Str) -> List<Card> { cards.parse_list(text.words().list()) }
 
 fn outcome_of(stack: Str, deck: Str, request: Request = Request.shuffle(1, 1)) -> Outcome {
   // A run needs these, and `--coverage` calls this helper with inputs of its own.
-  if parse(deck).is_empty() { fail Refusal.bad_arguments }
-  request.check_fits(parse(deck))
+  if cards_from(deck).is_empty() { fail Refusal.bad_arguments }
+  request.check_fits(cards_from(deck))
 
-  var run = Run(parse(stack), parse(deck), request, 2)
+  var run = Run(cards_from(stack), cards_from(deck), request, 2)
   loop {
     outcome = run.feed()
     if outcome is not :unfinished { return outcome }
@@ -15,7 +14,7 @@ fn outcome_of(stack: Str, deck: Str, request: Request = Request.shuffle(1, 1)) -
 }
 
 fn mismatch(missing: Str, extra: Str) -> Outcome {
-  :mismatch(Mismatch { missing: parse(missing), extra: parse(extra) })
+  :mismatch(Mismatch { missing: cards_from(missing), extra: cards_from(extra) })
 }
 
 expect outcome_of("AS KH", "AS KH JK") == mismatch("JK", "")
@@ -26,7 +25,7 @@ expect outcome_of("", "AS AS") == mismatch("AS AS", "")
 expect outcome_of("AS AS KH", "AS KH KH") == mismatch("KH", "AS")
 
 test "the named cards come out in order" {
-  request = Request { hand_sizes: [1, 2], named: parse("KH JK AS AS") }
+  request = Request { hand_sizes: [1, 2], named: cards_from("KH JK AS AS") }
   outcome = outcome_of(each("AS AS KH JK", "JK AS KH AS", "KH JK AS AS"), "AS*2 KH JK", request)
   :dealt(dealt) = outcome else panic("the deck wasn't dealt")
   var deal = copy dealt

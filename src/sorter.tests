@@ -1,4 +1,5 @@
 import random
+import ./card_codes { cards_from }
 
 // Feeds until the sort ends, and returns the stack and the number of feeds.
 fn sort(stack: [Card], order: [Card], pocket_count: PocketCount) -> (List<Card>, Int) {
@@ -8,8 +9,6 @@ fn sort(stack: [Card], order: [Card], pocket_count: PocketCount) -> (List<Card>,
     feeds += 1
   }
 }
-
-fn parse(text: Str) -> List<Card> { cards.parse_list(text.words().list()) }
 
 // Every card, from the pockets and then the hopper.
 fn Sorter.gather(self) -> List<Card> {
@@ -22,11 +21,11 @@ expect pass_count(65, 4) == 4
 expect pass_count(1, 2) == 1
 
 test "a pass sends each card to the pocket for its lowest digit" {
-  var sorter = Sorter(parse("5C 4C 3C 2C AC"), parse("AC 2C 3C 4C 5C"), 2)
+  var sorter = Sorter(cards_from("5C 4C 3C 2C AC"), cards_from("AC 2C 3C 4C 5C"), 2)
   for _ in 0..3 { expect sorter.feed() is none }
-  expect sorter.gather() == parse("5C 3C 4C 2C AC")
+  expect sorter.gather() == cards_from("5C 3C 4C 2C AC")
   for _ in 0..2 { expect sorter.feed() is none }
-  expect sorter.gather() == parse("5C 3C AC 4C 2C")
+  expect sorter.gather() == cards_from("5C 3C AC 4C 2C")
   expect sorter.pass == 1 and sorter.waiting() == 5
 }
 

@@ -1,4 +1,5 @@
 import random
+import ./card_codes { sorted_codes }
 import ./request { Request }
 
 // Every status line from the start of a deal of the whole order, through a jam, until play begins.
@@ -30,6 +31,6 @@ test "a mismatch's list reads back as the same cards, whatever their order" (lis
   }
 
   read_back = cards.parse_list(tally(list).split(',').list())
-  expect read_back.map(card => card.code()).sorted() == list.map(card => card.code()).sorted()
+  expect sorted_codes(read_back) == sorted_codes(list)
   expect tally(list.reversed()) == tally(list)
 }
