@@ -22,6 +22,15 @@ fn set_up(requests: [Str]) {
   for request in requests { expect send(request).starts_with("OK ") }
 }
 
+// Sends a request that starts a deal, and returns the status once the machine has halted.
+fn status_after(request: Str) -> Text {
+  expect send(request).starts_with("OK reading ")
+  send("WAIT")
+}
+
+// Sends a request that starts a deal, and waits until the hands are out.
+fn begin_game(request: Str) { expect status_after(request).starts_with("OK playing ") }
+
 // Sends a request that should be refused, and returns the refusal's name.
 fn refusal_of(request: Str) -> Text {
   reply = send(request)
@@ -44,9 +53,8 @@ fn pick_up_all(seats: Int, pile_size: Int) -> List<Text> {
 }
 
 fn deal_canasta() {
-  _ = send("LOAD CANASTA")
-  _ = send("SHUFFLE 4 11")
-  expect send("WAIT") == "OK playing hands=11,11,11,11 waiting=1,2,3,4 pile=64"
+  set_up(["LOAD CANASTA"])
+  expect status_after("SHUFFLE 4 11") == "OK playing hands=11,11,11,11 waiting=1,2,3,4 pile=64"
 }
 
 test "remotes share one hopper, which can't be overfilled" {
@@ -90,7 +98,7 @@ test "a line that isn't a command closes the connection, and the lines after it 
 
 test "a shuffle reads, sorts and delivers, and the hopper is shut meanwhile" {
   with_server(() => {
-    _ = send("LOAD CANASTA")
+    set_up(["LOAD CANASTA"])
     expect send("SHUFFLE 4 11") == "OK reading pass=1/6 fed=0/108 retries=0"
     wait(3s)
     expect send("STATUS").starts_with("OK sorting pass=2/6 ")
@@ -105,17 +113,14 @@ test "a shuffle reads, sorts and delivers, and the hopper is shut meanwhile" {
 
 test "a wrong stack is reported, and is dealt once it has been put right" {
   with_server(() => {
-    _ = send("LOAD 7H CANASTA 2C 7H")
-    _ = send("REMOVE JK QS JK")
-    _ = send("SHUFFLE 2 15")
-    expect send("WAIT") == "OK mismatch hopper=108 deck=108 missing=QS,JK*2 extra=2C,7H*2"
+    set_up(["LOAD 7H CANASTA 2C 7H", "REMOVE JK QS JK"])
+    expect status_after("SHUFFLE 2 15")
+      == "OK mismatch hopper=108 deck=108 missing=QS,JK*2 extra=2C,7H*2"
     expect send("REMOVE 2C 7H*2") == "OK idle hopper=105 deck=108"
-    _ = send("LOAD QS JK")
-    _ = send("SHUFFLE 2 15")
-    expect send("WAIT") == "OK mismatch hopper=107 deck=108 missing=JK extra=-"
-    _ = send("LOAD JK")
-    _ = send("SHUFFLE 2 15")
-    expect send("WAIT") == "OK playing hands=15,15 waiting=1,2 pile=78"
+    set_up(["LOAD QS JK"])
+    expect status_after("SHUFFLE 2 15") == "OK mismatch hopper=107 deck=108 missing=JK extra=-"
+    set_up(["LOAD JK"])
+    expect status_after("SHUFFLE 2 15") == "OK playing hands=15,15 waiting=1,2 pile=78"
   })
 }
 
@@ -130,8 +135,7 @@ test "hands that the deck can't fill are refused at once" {
 
 test "a stop puts every card back, and answers a remote that's waiting" {
   with_server(() => {
-    _ = send("LOAD CANASTA")
-    _ = send("SHUFFLE 4 11")
+    set_up(["LOAD CANASTA", "SHUFFLE 4 11"])
     replies = tasks.all(
       () => send_on("other", "WAIT"),
       () => {
@@ -145,7 +149,7 @@ test "a stop puts every card back, and answers a remote that's waiting" {
 
 test "when two remotes ask for a deal at once, only one starts" {
   with_server(() => {
-    _ = send("LOAD CANASTA")
+    set_up(["LOAD CANASTA"])
     replies =
       simulate(only: [], () => tasks.map(["ann", "bob"], name => send_on(name, "SHUFFLE 4 11")))
     expect replies.sorted()
@@ -162,8 +166,7 @@ test "a game gives out the whole deck, and the next one is shuffled afresh" {
     expect refusal_of("DRAW one-too-many") == "pile_empty"
 
     expect send("END") == "OK idle hopper=108 deck=108"
-    _ = send("SHUFFLE 4 11")
-    _ = send("WAIT")
+    begin_game("SHUFFLE 4 11")
     expect pick_up_all(4, 64) != first
   })
 }
@@ -171,7 +174,7 @@ test "a game gives out the whole deck, and the next one is shuffled afresh" {
 test "nothing can be picked up before the deal is complete, or after a mismatch" {
   with_server(() => {
     for step in ["LOAD CANASTA AS", "SHUFFLE 4 11", "WAIT", "REMOVE AS", "SHUFFLE 4 11"] {
-      _ = send(step)
+      set_up([step])
       for request in ["TAKE 1 mabel-key", "DRAW mabel-key", "TABLE", "LEFT", "END"] {
         expect refusal_of(request) == "not_in_play"
       }
@@ -204,7 +207,8 @@ test "during play, the cards can't be changed, dealt again or probed for" {
 // Mabel takes the first hand and the top of the pile. Walter then tries every command, during the
 // game and after it, and these are his replies.
 fn replies_to_walter(deck: Str, teaching: Str, mabels_key: Str) -> List<Text> {
-  for request in ["UNLOAD", "DECK {deck}", "LOAD {deck}", teaching, "WAIT"] { _ = send(request) }
+  set_up(["UNLOAD", "DECK {deck}", "LOAD {deck}"])
+  begin_game(teaching)
   for request in ["TAKE 1", "DRAW 1"] { _ = pick_up("{request} {mabels_key}") }
 
   var probes = List<Text>()
@@ -265,7 +269,8 @@ test "a remote that reconnects sees its own cards again" {
 test "a draw may name a seat, which has to be one that was dealt" {
   with_server(() => {
     expect refusal_of("DRAW 1 mabel-key") == "not_in_play"
-    for request in ["DECK AS KH 3D", "LOAD AS KH 3D", "TEACH AS / KH", "WAIT"] { _ = send(request) }
+    set_up(["DECK AS KH 3D", "LOAD AS KH 3D"])
+    begin_game("TEACH AS / KH")
     expect refusal_of("DRAW 3 mabel-key") == "no_such_seat"
     for seat in ["2", ""] { expect send("DRAW {seat} mabel-key") == "OK cards 3D" }
     expect refusal_of("DRAW 1 mabel-key") == "key_in_use"
@@ -280,13 +285,11 @@ test "a draw may name a seat, which has to be one that was dealt" {
 
 test "a new game has forgotten the last one's keys" {
   with_server(() => {
-    for request in ["DECK AS KH 2C", "LOAD AS KH 2C", "TEACH AS PILE KH 2C", "WAIT"] {
-      _ = send(request)
-    }
-
+    set_up(["DECK AS KH 2C", "LOAD AS KH 2C"])
+    begin_game("TEACH AS PILE KH 2C")
     expect pick_up_all(1, 2) == ["AS", "KH", "2C"]
-    for request in ["END", "TEACH KH PILE AS 2C"] { _ = send(request) }
-    expect send("WAIT") == "OK playing hands=1 waiting=1 pile=2"
+    set_up(["END"])
+    expect status_after("TEACH KH PILE AS 2C") == "OK playing hands=1 waiting=1 pile=2"
     expect send("TAKE 1 walter-key") == "OK cards KH"
     expect refusal_of("TAKE 1 seat-key-1") == "hand_taken"
     expect send("DRAW draw-key-1") == "OK cards AS"
@@ -295,7 +298,8 @@ test "a new game has forgotten the last one's keys" {
 
 test "when two remotes reach for the same cards, only one gets them" {
   with_server(() => {
-    for request in ["DECK AS*2", "LOAD AS*2", "SHUFFLE 1 1", "WAIT"] { _ = send(request) }
+    set_up(["DECK AS*2", "LOAD AS*2"])
+    begin_game("SHUFFLE 1 1")
     simulate(only: [], () => {
       names = ["mabel-key", "walter-key"]
       hands = tasks.map(names, name => send_on(name, "TAKE 1 {name}"))
@@ -309,8 +313,8 @@ test "when two remotes reach for the same cards, only one gets them" {
 test "when two seats draw at once, the red threes go to the one that was first" {
   with_server(() => {
     deck = "AS KS 9C 3D 3H 4C 5C"
-    for request in ["DECK {deck}", "LOAD {deck}"] { _ = send(request) }
-    _ = status_after("TEACH AS / KS PILE 9C 3D 3H 4C 5C OPEN")
+    set_up(["DECK {deck}", "LOAD {deck}"])
+    begin_game("TEACH AS / KS PILE 9C 3D 3H 4C 5C OPEN")
     draws = simulate(only: [], () => {
       tasks.map(["1", "2"], seat => send_on(seat, "DRAW {seat} draw-key-{seat}"))
     })
@@ -323,9 +327,9 @@ test "when two seats draw at once, the red threes go to the one that was first" 
 
 test "a teaching deal comes out as it was written, however the cards were loaded" {
   with_server(() => {
-    _ = send("LOAD {each("CANASTA", "JK*2 PACK JK PACK JK")}")
-    _ = send("TEACH KH KH JK 3D / 2C as*2 / KS pile 3D JK")
-    expect send("WAIT") == "OK playing hands=4,3,1 waiting=1,2,3 pile=100"
+    set_up(["LOAD {each("CANASTA", "JK*2 PACK JK PACK JK")}"])
+    expect status_after("TEACH KH KH JK 3D / 2C as*2 / KS pile 3D JK")
+      == "OK playing hands=4,3,1 waiting=1,2,3 pile=100"
     expect send("TAKE 1 seat-key-1") == "OK cards KH KH JK 3D"
     expect send("TAKE 2 seat-key-2") == "OK cards 2C AS AS"
     expect send("TAKE 3 seat-key-3") == "OK cards KS"
@@ -337,8 +341,8 @@ test "a teaching deal comes out as it was written, however the cards were loaded
 
 test "a teaching deal waits for the whole deck, even if its own cards are there" {
   with_server(() => {
-    for request in ["LOAD CANASTA", "REMOVE 9D", "TEACH AS / KH"] { _ = send(request) }
-    expect send("WAIT") == "OK mismatch hopper=107 deck=108 missing=9D extra=-"
+    set_up(["LOAD CANASTA", "REMOVE 9D"])
+    expect status_after("TEACH AS / KH") == "OK mismatch hopper=107 deck=108 missing=9D extra=-"
   })
 }
 
@@ -353,20 +357,14 @@ test "a teaching deal that can't be dealt is refused at once" {
   })
 }
 
-// Sends a request that starts a deal, and returns the status once the machine has stopped.
-fn status_after(request: Str) -> Text {
-  expect send(request).starts_with("OK reading ")
-  send("WAIT")
-}
-
 const lesson = "TEACH KH 3H 7C / 3D 9S 3D PILE JK 3H 8D 4C 5C 6C QS OPEN"
 
 test "an opening replaces the red threes in the hands, even after a jam at the last card" {
   with_server(() => {
-    _ = send("LOAD CANASTA")
+    set_up(["LOAD CANASTA"])
     first_request = each(lesson, "CLEAR")
     if first_request == "CLEAR" {
-      _ = send("JAM HARD 647")
+      set_up(["JAM HARD 647"])
       expect status_after(lesson) == "OK jammed pass=6/6 fed=107/108 retries=0"
       expect refusal_of("TABLE") == "not_in_play"
     }
@@ -382,16 +380,16 @@ test "an opening replaces the red threes in the hands, even after a jam at the l
 
 test "an opening doesn't bring a planned jam any nearer" {
   with_server(() => {
-    for request in ["LOAD CANASTA", "JAM HARD 649"] { _ = send(request) }
+    set_up(["LOAD CANASTA", "JAM HARD 649"])
     expect status_after(lesson) == "OK playing hands=3,3 waiting=1,2 pile=96"
-    _ = send("END")
+    set_up(["END"])
     expect status_after(lesson) == "OK jammed pass=1/6 fed=1/108 retries=0"
   })
 }
 
 test "in an opened game, a draw needs a seat, and lays out red threes for it" {
   with_server(() => {
-    _ = send("LOAD CANASTA")
+    set_up(["LOAD CANASTA"])
     expect status_after("teach 3D AS / KC KD pile 3S 3H 2C 3D 3H JK 5H open")
       == "OK playing hands=2,2 waiting=1,2 pile=101"
     expect send("TABLE") == "OK table up=3S frozen=no threes=3D,3H/-"
@@ -406,14 +404,14 @@ test "in an opened game, a draw needs a seat, and lays out red threes for it" {
     expect send_on("other", "TABLE") == "OK table up=3S frozen=no threes=3D,3H/3D,3H"
     expect send("STATUS") == "OK playing hands=2,2 waiting=2 pile=98"
     expect send("DRAW 1 draw-0003") == "OK cards 5H"
-    _ = send("END")
+    set_up(["END"])
     expect refusal_of("TABLE") == "not_in_play"
   })
 }
 
 test "a pile that ends on red threes gives no card, and is then empty" {
   with_server(() => {
-    for request in ["DECK AS KS 9C 3H", "LOAD 3H 9C KS AS"] { _ = send(request) }
+    set_up(["DECK AS KS 9C 3H", "LOAD 3H 9C KS AS"])
     expect status_after("TEACH AS / KS PILE 9C 3H OPEN")
       == "OK playing hands=1,1 waiting=1,2 pile=1"
     for _ in 0..2 { expect send("DRAW 2 draw-0005") == "OK cards -" }
@@ -426,7 +424,7 @@ test "a pile that ends on red threes gives no card, and is then empty" {
 
 test "without OPEN, a red three is like any other card" {
   with_server(() => {
-    _ = send("LOAD CANASTA")
+    set_up(["LOAD CANASTA"])
     expect status_after("TEACH 3H AS / KS PILE 3D 9C")
       == "OK playing hands=2,1 waiting=1,2 pile=105"
     expect send("TABLE") == "OK table up=- frozen=no threes=-/-"
@@ -438,13 +436,13 @@ test "without OPEN, a red three is like any other card" {
 
 test "an opening that might run out of cards is refused, after the other checks" {
   with_server(() => {
-    _ = send("LOAD CANASTA")
+    set_up(["LOAD CANASTA"])
     expect refusal_of("SHUFFLE 1 92 OPEN") == "deck_too_small"
     expect refusal_of("TEACH PACK*2 PILE JK OPEN") == "deck_too_small"
     expect refusal_of("TEACH PACK*2 PILE AS OPEN") == "not_in_deck"
     expect status_after("SHUFFLE 1 91 OPEN").starts_with("OK playing hands=91 ")
     expect refusal_of("SHUFFLE 1 92 OPEN") == "in_play"
-    _ = send("END")
+    set_up(["END"])
     expect status_after("SHUFFLE 1 92") == "OK playing hands=92 waiting=1 pile=16"
   })
 }
@@ -461,7 +459,7 @@ test "one button leaves the table ready for two, three or four" {
       expect refusal_of("PLAY {arguments}") == "bad_arguments"
     }
 
-    _ = send("LOAD CANASTA")
+    set_up(["LOAD CANASTA"])
     for (seats, hands, left) in [(4, "11,11,11,11", 64), (3, "13,13,13", 69), (2, "15,15", 78)] {
       status = status_after("PLAY {seats}")
       expect status.starts_with("OK playing hands={hands} ")
@@ -474,9 +472,9 @@ test "one button leaves the table ready for two, three or four" {
 
 test "LEFT counts down in play, and only for a new draw" {
   with_server(() => {
-    _ = send("LOAD CANASTA")
+    set_up(["LOAD CANASTA"])
     expect refusal_of("LEFT") == "not_in_play"
-    _ = send("JAM HARD 647")
+    set_up(["JAM HARD 647"])
     expect status_after("SHUFFLE 4 11") == "OK jammed pass=6/6 fed=107/108 retries=0"
     expect refusal_of("LEFT") == "not_in_play"
     expect status_after("CLEAR") == "OK playing hands=11,11,11,11 waiting=1,2,3,4 pile=64"
@@ -490,7 +488,7 @@ test "LEFT counts down in play, and only for a new draw" {
       expect send("LEFT") == "OK left draws=63"
     }
 
-    _ = send("END")
+    set_up(["END"])
     expect refusal_of("LEFT") == "not_in_play"
   })
 }
@@ -498,7 +496,7 @@ test "LEFT counts down in play, and only for a new draw" {
 test "LEFT counts a red three as a draw only in a game that wasn't opened" {
   with_server(() => {
     teaching = "TEACH KH 3H / 9S 7C PILE JK 8D 4C 3D 3H QS 3D 5H"
-    _ = send("LOAD CANASTA")
+    set_up(["LOAD CANASTA"])
     expect status_after("{teaching} OPEN") == "OK playing hands=2,2 waiting=1,2 pile=101"
     for name in ["remote", "other"] { expect send_on(name, "LEFT") == "OK left draws=98" }
     expect refusal_of("DRAW 3 draw-0002") == "no_such_seat"
@@ -510,7 +508,7 @@ test "LEFT counts a red three as a draw only in a game that wasn't opened" {
     expect send("STATUS") == "OK playing hands=2,2 waiting=1,2 pile=98"
     expect send("DRAW 1 draw-0003") == "OK cards 5H"
     expect send("LEFT") == "OK left draws=96"
-    _ = send("END")
+    set_up(["END"])
 
     expect status_after(teaching) == "OK playing hands=2,2 waiting=1,2 pile=104"
     expect send("LEFT") == "OK left draws=104"
@@ -519,10 +517,7 @@ test "LEFT counts a red three as a draw only in a game that wasn't opened" {
 
 // Opens a game of seven cards, and leaves 7D, 3D and 2C in the pile, in the order given.
 fn open_with_pile(pile: Str) {
-  for request in ["UNLOAD", "DECK AS KS 9C 7D 2C 3H 3D", "LOAD 3D 3H 2C 7D 9C KS AS"] {
-    _ = send(request)
-  }
-
+  set_up(["UNLOAD", "DECK AS KS 9C 7D 2C 3H 3D", "LOAD 3D 3H 2C 7D 9C KS AS"])
   expect status_after("TEACH AS / KS PILE 3H 9C {pile} OPEN")
     == "OK playing hands=1,1 waiting=1,2 pile=3"
 }
@@ -569,7 +564,7 @@ test "when two seats draw and ask at once, each count includes that seat's own d
 
 test "a soft jam is retried without help" {
   with_server(() => {
-    for request in ["LOAD CANASTA", "JAM SOFT 3", "SHUFFLE 4 11"] { _ = send(request) }
+    set_up(["LOAD CANASTA", "JAM SOFT 3", "SHUFFLE 4 11"])
     wait(1s)
     expect send("STATUS").ends_with(" retries=1")
     expect send("WAIT").starts_with("OK playing ")
@@ -578,22 +573,22 @@ test "a soft jam is retried without help" {
 
 test "a hard jam stops everything until it's cleared, and then the deal begins again" {
   with_server(() => {
-    for request in ["LOAD CANASTA", "JAM HARD 250", "TEACH AS AS / KH JK"] { _ = send(request) }
-    expect send("WAIT") == "OK jammed pass=3/6 fed=34/108 retries=0"
+    set_up(["LOAD CANASTA", "JAM HARD 250"])
+    expect status_after("TEACH AS AS / KH JK") == "OK jammed pass=3/6 fed=34/108 retries=0"
     for request in ["STOP", "UNLOAD", "SHUFFLE 4 11"] { expect refusal_of(request) == "jammed" }
     expect refusal_of("TAKE 1 mabel-key") == "not_in_play"
 
     expect send("CLEAR") == "OK reading pass=1/6 fed=0/108 retries=0"
     expect refusal_of("CLEAR") == "not_jammed"
-    _ = send("WAIT")
+    set_up(["WAIT"])
     expect send("TAKE 2 mabel-key") == "OK cards KH JK"
   })
 }
 
 test "a card that's lost while clearing a jam is noticed" {
   with_server(() => {
-    for request in ["LOAD CANASTA", "JAM HARD 541", "TEACH AS QH / KH JK"] { _ = send(request) }
-    expect send("WAIT") == "OK jammed pass=6/6 fed=1/108 retries=0"
+    set_up(["LOAD CANASTA", "JAM HARD 541"])
+    expect status_after("TEACH AS QH / KH JK") == "OK jammed pass=6/6 fed=1/108 retries=0"
     expect send("CLEAR LOST") == "OK reading pass=1/6 fed=0/107 retries=0"
     expect send("WAIT") == "OK mismatch hopper=107 deck=108 missing=QH extra=-"
   })
@@ -603,10 +598,8 @@ test "losing a card after a game doesn't show who held it" {
   with_server(() => {
     var reports = List<Text>()
     for hands in ["AS / KH", "KH / AS"] {
-      for request in ["UNLOAD", "DECK AS KH", "LOAD AS KH", "TEACH {hands}", "WAIT"] {
-        _ = send(request)
-      }
-
+      set_up(["UNLOAD", "DECK AS KH", "LOAD AS KH"])
+      begin_game("TEACH {hands}")
       _ = pick_up("TAKE 1 mabel-key")
       for request in ["END", "JAM HARD 0", "SHUFFLE 2 1", "WAIT", "CLEAR LOST"] {
         expect send_on("snoop", request).starts_with("OK ")
@@ -622,19 +615,19 @@ test "losing a card after a game doesn't show who held it" {
 
 // Finds out the first card in a hopper that holds the deck, by losing it. It goes back in last.
 fn spy_on_first_card() -> Text {
-  for request in ["JAM HARD 0", "SHUFFLE 1 1", "WAIT", "CLEAR LOST"] { _ = send(request) }
-  missing = send("WAIT").words().get(4) else panic("there was no mismatch")
+  set_up(["JAM HARD 0", "SHUFFLE 1 1", "WAIT"])
+  missing = status_after("CLEAR LOST").words().get(4) else panic("there was no mismatch")
   card = missing.trim_prefix("missing=")
-  _ = send("LOAD {card}")
+  set_up(["LOAD {card}"])
   copy card
 }
 
 test "a lesson that was interrupted can't be read out of the hopper" {
   with_server(() => {
-    for request in ["LOAD CANASTA", "TEACH KH 7D / QC JK"] { _ = send(request) }
+    set_up(["LOAD CANASTA", "TEACH KH 7D / QC JK"])
     wait(11s)
     expect send("STATUS").starts_with("OK delivering ")
-    for request in each("STOP", "JAM HARD 0,WAIT,CLEAR,STOP").split(',') { _ = send(request) }
+    set_up(each("STOP", "JAM HARD 0,WAIT,CLEAR,STOP").split(',').list())
     expect [spy_on_first_card(), spy_on_first_card(), spy_on_first_card()] == ["AC", "2C", "3C"]
   })
 }
@@ -645,7 +638,7 @@ test "a planned jam can be called off" {
       expect refusal_of(request) == "bad_arguments"
     }
 
-    for request in ["JAM HARD 0", "JAM OFF"] { _ = send(request) }
+    set_up(["JAM HARD 0", "JAM OFF"])
     deal_canasta()
   })
 }
@@ -653,30 +646,27 @@ test "a planned jam can be called off" {
 test "a new jam replaces the planned one, and waits through later deals" {
   with_server(() => {
     // Each of these deals moves six cards.
-    for request in ["DECK AS KH", "LOAD AS KH", "JAM HARD 0", "JAM HARD 9", "SHUFFLE 1 1"] {
-      _ = send(request)
-    }
-
-    expect send("WAIT") == "OK playing hands=1 waiting=1 pile=1"
-    for request in ["END", "SHUFFLE 1 1"] { _ = send(request) }
-    expect send("WAIT") == "OK jammed pass=2/3 fed=1/2 retries=0"
+    set_up(["DECK AS KH", "LOAD AS KH", "JAM HARD 0", "JAM HARD 9"])
+    expect status_after("SHUFFLE 1 1") == "OK playing hands=1 waiting=1 pile=1"
+    set_up(["END"])
+    expect status_after("SHUFFLE 1 1") == "OK jammed pass=2/3 fed=1/2 retries=0"
   })
 }
 
 test "retries are counted through a CLEAR, and afresh in the next deal" {
   with_server(() => {
-    for request in ["LOAD CANASTA", "JAM SOFT 0", "SHUFFLE 4 11"] { _ = send(request) }
+    set_up(["LOAD CANASTA", "JAM SOFT 0", "SHUFFLE 4 11"])
     wait(1s)
-    for request in ["JAM HARD 0", "WAIT"] { _ = send(request) }
+    set_up(["JAM HARD 0", "WAIT"])
     expect send("CLEAR") == "OK reading pass=1/6 fed=0/108 retries=1"
-    _ = send("STOP")
+    set_up(["STOP"])
     expect send("SHUFFLE 4 11") == "OK reading pass=1/6 fed=0/108 retries=0"
   })
 }
 
 test "a WAIT is answered after a minute, and the deal carries on" {
   scenarios.run(main, settings: ["--listen", "127.0.0.1:8090", "--card-time", "7s"], () => {
-    for request in ["DECK AS*4", "LOAD AS*4", "SHUFFLE 1 1"] { _ = send(request) }
+    set_up(["DECK AS*4", "LOAD AS*4", "SHUFFLE 1 1"])
     expect write_bytes("remote", "WAIT\n", 2m).bytes()
       == "OK delivering pass=3/3 fed=0/4 retries=0\n"
     expect send("WAIT") == "OK playing hands=1 waiting=1 pile=3"
@@ -698,8 +688,7 @@ test "a connection that's silent or stalled is closed, and the game goes on" {
 
 test "a shutdown answers a remote that's waiting, and doesn't wait for the deal" {
   with_server(() => {
-    _ = send("LOAD CANASTA")
-    _ = send("SHUFFLE 4 11")
+    set_up(["LOAD CANASTA", "SHUFFLE 4 11"])
     since = checkpoint()
     (reply, _) = tasks.all(
       () => send_on("other", "WAIT"),
@@ -716,7 +705,7 @@ test "a shutdown answers a remote that's waiting, and doesn't wait for the deal"
 
 test "a shutdown answers a remote that has pressed WAIT five times" {
   with_server(() => {
-    for request in ["LOAD CANASTA", "SHUFFLE 4 11"] { _ = send(request) }
+    set_up(["LOAD CANASTA", "SHUFFLE 4 11"])
     _ = write_bytes("remote", "WAIT\n".repeat(5), 100ms)
     send_sigterm()
     replies = scenarios.write_bytes_until("remote", "", 10s, reply => reply.is_closed())
@@ -738,7 +727,7 @@ type Presses = List<Button> where it.size <= 12
 
 test "a shutdown promptly answers every request that has arrived" (ann: Presses, bob: Presses) {
   with_server(() => {
-    for request in ["LOAD CANASTA", "SHUFFLE 4 11"] { _ = send(request) }
+    set_up(["LOAD CANASTA", "SHUFFLE 4 11"])
     remotes = [("ann", ann), ("bob", bob)]
 
     // The first WAIT holds up the other requests until the shutdown.
@@ -774,13 +763,21 @@ fn exchange(connection: Str, text: Str, count: Int) -> List<Text> {
   replies.bytes().utf8_lossy().lines().map(line => copy line)
 }
 
+// Another remote sends the requests in one write, and each has to be accepted.
+fn send_burst(requests: [Str]) {
+  for reply in exchange("other", "{requests.join("\n")}\n", requests.size) {
+    expect reply.starts_with("OK ")
+  }
+}
+
 fn next_reply(connection: Str) -> Text { exchange(connection, "", 1).join("\n") }
 
 test "remotes that are waiting hear of a stop, even if a lesson begins straight afterwards" {
   with_server(() => {
-    for request in ["LOAD CANASTA", "SHUFFLE 2 2"] { _ = send(request) }
+    set_up(["LOAD CANASTA", "SHUFFLE 2 2"])
     for name in ["remote", "third"] { queue(name, ["WAIT"]) }
-    _ = exchange("other", "STOP\nTEACH KH KH / 4C 5D\nWAIT\n", 2)
+    replies = exchange("other", "STOP\nTEACH KH KH / 4C 5D\nWAIT\n", 2)
+    expect replies.all(reply => reply.starts_with("OK "))
     for name in ["remote", "third"] { expect next_reply(name) == "OK idle hopper=108 deck=108" }
     expect send("STATUS").starts_with("OK reading ")
 
@@ -791,9 +788,9 @@ test "remotes that are waiting hear of a stop, even if a lesson begins straight 
 
 test "a remote that's waiting hears of its own deal's stop, and not of the next one's" {
   with_server(() => {
-    for request in ["LOAD CANASTA", "SHUFFLE 2 2"] { _ = send(request) }
+    set_up(["LOAD CANASTA", "SHUFFLE 2 2"])
     queue("remote", ["WAIT"])
-    _ = exchange("other", "STOP\nREMOVE QS\nPLAY 4\nSTOP\n", 4)
+    send_burst(["STOP", "REMOVE QS", "PLAY 4", "STOP"])
     expect next_reply("remote") == "OK idle hopper=108 deck=108"
     expect send("STATUS") == "OK idle hopper=107 deck=108"
   })
@@ -809,14 +806,14 @@ fn wait_overtaken_by(request: Str) -> Text {
 
 test "a remote that's waiting hears of a mismatch that's put right at once" {
   with_server(() => {
-    for request in ["LOAD CANASTA", "REMOVE QS", "SHUFFLE 2 2"] { _ = send(request) }
+    set_up(["LOAD CANASTA", "REMOVE QS", "SHUFFLE 2 2"])
     expect wait_overtaken_by("LOAD QS") == "OK mismatch hopper=107 deck=108 missing=QS extra=-"
   })
 }
 
 test "a remote that's waiting hears of a jam that's cleared at once, and a game that's ended" {
   with_server(() => {
-    for request in ["LOAD CANASTA", "JAM HARD 150", "SHUFFLE 3 2"] { _ = send(request) }
+    set_up(["LOAD CANASTA", "JAM HARD 150", "SHUFFLE 3 2"])
     expect wait_overtaken_by("CLEAR") == "OK jammed pass=2/6 fed=42/108 retries=0"
     expect wait_overtaken_by("END") == "OK playing hands=2,2,2 waiting=1,2,3 pile=102"
   })
@@ -855,8 +852,10 @@ test "however a deal halts, and whatever comes next, all who waited hear of that
 ) {
   scenarios.run(main, settings: ["--listen", "127.0.0.1:8090", "--card-time", "200ms"], () => {
     for Round { halt, waiting, afterwards } in rounds {
-      _ = exchange("other", "CLEAR\nSTOP\nEND\nUNLOAD\nDECK AS KH 2C 3D\n", 5)
-      _ = exchange("other", "LOAD {halt.stack}\nJAM {halt.jam}\nSHUFFLE 2 1\n", 3)
+      // The last round may have left the machine in any phase, so some of these are refused.
+      _ = exchange("other", "CLEAR\nSTOP\nEND\n", 3)
+      send_burst(["UNLOAD", "DECK AS KH 2C 3D", "LOAD {halt.stack}"])
+      send_burst(["JAM {halt.jam}", "SHUFFLE 2 1"])
 
       // The meddler's requests follow its own STOP or WAIT, so they run as soon as the deal halts.
       first = if halt is :stop { "STOP" } else { "WAIT" }
@@ -876,7 +875,7 @@ test "however a deal halts, and whatever comes next, all who waited hear of that
 
 test "a key that has drawn for one seat is refused for another, until the game ends" {
   with_server(() => {
-    _ = send("LOAD CANASTA")
+    set_up(["LOAD CANASTA"])
     expect status_after("TEACH KH / 9S PILE 8D QS 3D 5H OPEN")
       == "OK playing hands=1,1 waiting=1,2 pile=105"
     expect send("DRAW 1 draw-0001") == "OK cards QS"
@@ -893,8 +892,8 @@ test "a key that has drawn for one seat is refused for another, until the game e
     expect send("DRAW 2 draw-0002") == "OK cards 5H"
     expect send("TAKE 2 draw-0001") == "OK cards 9S"
 
-    _ = send("END")
-    _ = status_after("TEACH KH / 9S PILE 8D QS")
+    set_up(["END"])
+    begin_game("TEACH KH / 9S PILE 8D QS")
     expect send("TAKE 1 draw-0001") == "OK cards KH"
     expect send("DRAW 2 draw-0001") == "OK cards 8D"
   })
@@ -902,7 +901,7 @@ test "a key that has drawn for one seat is refused for another, until the game e
 
 test "without OPEN, a key belongs to a seat only if its first draw named one" {
   with_server(() => {
-    _ = send("LOAD CANASTA")
+    set_up(["LOAD CANASTA"])
     expect status_after("TEACH KH / 9S PILE 8D QS") == "OK playing hands=1,1 waiting=1,2 pile=106"
     for seat in ["2", ""] { expect send("DRAW {seat} draw-0001") == "OK cards 8D" }
     expect refusal_of("DRAW 1 draw-0001") == "key_in_use"
@@ -913,7 +912,7 @@ test "without OPEN, a key belongs to a seat only if its first draw named one" {
 
 test "a key keeps its seat even if it drew no card, and the pile is empty" {
   with_server(() => {
-    for request in ["DECK AS KS 9C 3H", "LOAD 3H 9C KS AS"] { _ = send(request) }
+    set_up(["DECK AS KS 9C 3H", "LOAD 3H 9C KS AS"])
     expect status_after("TEACH AS / KS PILE 9C 3H OPEN")
       == "OK playing hands=1,1 waiting=1,2 pile=1"
     expect send("DRAW 2 draw-0003") == "OK cards -"
