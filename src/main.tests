@@ -409,15 +409,19 @@ test "in an opened game, a draw needs a seat, and lays out red threes for it" {
   })
 }
 
-test "a pile that ends on red threes gives no card, and is then empty" {
+test "a pile that ends on red threes gives no card, and that draw's key still keeps its seat" {
   with_server(() => {
     set_up(["DECK AS KS 9C 3H", "LOAD 3H 9C KS AS"])
     expect status_after("TEACH AS / KS PILE 9C 3H OPEN")
       == "OK playing hands=1,1 waiting=1,2 pile=1"
-    for _ in 0..2 { expect send("DRAW 2 draw-0005") == "OK cards -" }
-    expect send("TABLE") == "OK table up=9C frozen=no threes=-/3H"
-    expect refusal_of("DRAW 1 draw-0006") == "pile_empty"
-    expect refusal_of("DRAW draw-0006") == "seat_needed"
+    for _ in 0..2 {
+      expect send("DRAW 2 draw-0005") == "OK cards -"
+      expect refusal_of("DRAW 1 draw-0005") == "key_in_use"
+      expect refusal_of("DRAW 1 draw-0006") == "pile_empty"
+      expect refusal_of("DRAW draw-0006") == "seat_needed"
+      expect send("TABLE") == "OK table up=9C frozen=no threes=-/3H"
+    }
+
     expect send("END") == "OK idle hopper=4 deck=4"
   })
 }
@@ -907,19 +911,6 @@ test "without OPEN, a key belongs to a seat only if its first draw named one" {
     expect refusal_of("DRAW 1 draw-0001") == "key_in_use"
     for seat in ["", "1", "2"] { expect send("DRAW {seat} draw-0002") == "OK cards QS" }
     expect send("STATUS") == "OK playing hands=1,1 waiting=1,2 pile=104"
-  })
-}
-
-test "a key keeps its seat even if it drew no card, and the pile is empty" {
-  with_server(() => {
-    set_up(["DECK AS KS 9C 3H", "LOAD 3H 9C KS AS"])
-    expect status_after("TEACH AS / KS PILE 9C 3H OPEN")
-      == "OK playing hands=1,1 waiting=1,2 pile=1"
-    expect send("DRAW 2 draw-0003") == "OK cards -"
-    expect refusal_of("DRAW 1 draw-0003") == "key_in_use"
-    expect send("DRAW 2 draw-0003") == "OK cards -"
-    expect refusal_of("DRAW 1 draw-0004") == "pile_empty"
-    expect send("TABLE") == "OK table up=9C frozen=no threes=-/3H"
   })
 }
 
