@@ -3,59 +3,12 @@ import tasks
 import server/scenarios { checkpoint, send_sigterm, wait, write_bytes }
 import ./card_codes { sorted_codes }
 import ./cards
+import ./scenes/remote {
+  begin_game, deal_canasta, exchange, next_reply, open_with_pile, pick_up, pick_up_all, queue,
+  refusal_of, send, send_on, set_up, status_after, with_card_time, with_server,
+}
 
 with scenarios
-
-fn with_server(scenario: fn()) {
-  scenarios.run(main, settings: ["--listen", "127.0.0.1:8090"], scenario)
-}
-
-// Sends a request on the named connection, which stays open, and returns the reply.
-fn send_on(connection: Str, request: Str) -> Text {
-  write_bytes(connection, "{request}\n", 1m).bytes().utf8_lossy().trim_end()
-}
-
-fn send(request: Str) -> Text { send_on("remote", request) }
-
-// Sends each request in turn, and expects it to be accepted.
-fn set_up(requests: [Str]) {
-  for request in requests { expect send(request).starts_with("OK ") }
-}
-
-// Sends a request that starts a deal, and returns the status once the machine has halted.
-fn status_after(request: Str) -> Text {
-  expect send(request).starts_with("OK reading ")
-  send("WAIT")
-}
-
-// Sends a request that starts a deal, and waits until the hands are out.
-fn begin_game(request: Str) { expect status_after(request).starts_with("OK playing ") }
-
-// Sends a request that should be refused, and returns the refusal's name.
-fn refusal_of(request: Str) -> Text {
-  reply = send(request)
-  ["ERR", name, ..] = reply.words().list() else return reply
-  name
-}
-
-// Sends a TAKE or a DRAW, and returns the cards.
-fn pick_up(request: Str) -> List<Text> {
-  reply = send(request).strip_prefix("OK cards ") else panic("{request} gave no cards")
-  reply.words().map(word => copy word)
-}
-
-// Takes every hand and draws the whole pile.
-fn pick_up_all(seats: Int, pile_size: Int) -> List<Text> {
-  var all = List<Text>()
-  for seat in 1..=seats { all.append(pick_up("TAKE {seat} seat-key-{seat}")) }
-  for depth in 0..pile_size { all.append(pick_up("DRAW draw-key-{depth}")) }
-  all
-}
-
-fn deal_canasta() {
-  set_up(["LOAD CANASTA"])
-  expect status_after("SHUFFLE 4 11") == "OK playing hands=11,11,11,11 waiting=1,2,3,4 pile=64"
-}
 
 test "remotes share one hopper, which can't be overfilled" {
   with_server(() => {
@@ -519,13 +472,6 @@ test "LEFT counts a red three as a draw only in a game that wasn't opened" {
   })
 }
 
-// Opens a game of seven cards, and leaves 7D, 3D and 2C in the pile, in the order given.
-fn open_with_pile(pile: Str) {
-  set_up(["UNLOAD", "DECK AS KS 9C 7D 2C 3H 3D", "LOAD 3D 3H 2C 7D 9C KS AS"])
-  expect status_after("TEACH AS / KS PILE 3H 9C {pile} OPEN")
-    == "OK playing hands=1,1 waiting=1,2 pile=3"
-}
-
 test "an empty pile has no draws left" {
   with_server(() => {
     open_with_pile("7D 3D 2C")
@@ -669,7 +615,7 @@ test "retries are counted through a CLEAR, and afresh in the next deal" {
 }
 
 test "a WAIT is answered after a minute, and the deal carries on" {
-  scenarios.run(main, settings: ["--listen", "127.0.0.1:8090", "--card-time", "7s"], () => {
+  with_card_time("7s", () => {
     set_up(["DECK AS*4", "LOAD AS*4", "SHUFFLE 1 1"])
     expect write_bytes("remote", "WAIT\n", 2m).bytes()
       == "OK delivering pass=3/3 fed=0/4 retries=0\n"
@@ -753,28 +699,12 @@ test "a shutdown promptly answers every request that has arrived" (ann: Presses,
 
 // ## Waiting for a halt
 
-// Sends the requests in one write. The first has to be one that isn't answered yet.
-fn queue(connection: Str, requests: [Str]) {
-  expect write_bytes(connection, "{requests.join("\n")}\n", 10ms).bytes().is_empty()
-}
-
-// Sends the text in one write, and reads until that many replies have come.
-fn exchange(connection: Str, text: Str, count: Int) -> List<Text> {
-  replies = scenarios.write_bytes_until(connection, text, 5m, reply => {
-    reply.bytes().count(byte => byte == '\n') >= count
-  })
-
-  replies.bytes().utf8_lossy().lines().map(line => copy line)
-}
-
 // Another remote sends the requests in one write, and each has to be accepted.
 fn send_burst(requests: [Str]) {
   for reply in exchange("other", "{requests.join("\n")}\n", requests.size) {
     expect reply.starts_with("OK ")
   }
 }
-
-fn next_reply(connection: Str) -> Text { exchange(connection, "", 1).join("\n") }
 
 test "remotes that are waiting hear of a stop, even if a lesson begins straight afterwards" {
   with_server(() => {
@@ -854,7 +784,7 @@ type Rounds = List<Round> where 1 <= it.size <= 3
 test "however a deal halts, and whatever comes next, all who waited hear of that halt" (
   rounds: Rounds,
 ) {
-  scenarios.run(main, settings: ["--listen", "127.0.0.1:8090", "--card-time", "200ms"], () => {
+  with_card_time("200ms", () => {
     for Round { halt, waiting, afterwards } in rounds {
       // The last round may have left the machine in any phase, so some of these are refused.
       _ = exchange("other", "CLEAR\nSTOP\nEND\n", 3)
