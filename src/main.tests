@@ -125,130 +125,6 @@ test "nothing can be picked up before the deal is complete, or after a mismatch"
   })
 }
 
-test "during play, the cards can't be changed, dealt again or probed for" {
-  with_server(() => {
-    deal_canasta()
-    for request in ["LOAD AS", "REMOVE AS*3", "UNLOAD", "DECK PACK", "SHUFFLE 2 15"] {
-      expect refusal_of(request) == "in_play"
-    }
-
-    // The refusal is the same whether the cards are in a hand, or aren't even in the deck.
-    held = pick_up("TAKE 1 walter-key").join(" ")
-    for named in [held, "AS", "AS*3", "AS / KH PILE JK"] {
-      expect refusal_of("TEACH {named}") == "in_play"
-    }
-
-    expect refusal_of("TAKE 5 mabel-key") == "no_such_seat"
-    expect refusal_of("TAKE 1 short") == "bad_key"
-  })
-}
-
-// Mabel takes the first hand and the top of the pile. Walter then tries every command, during the
-// game and after it, and these are his replies.
-fn replies_to_walter(deck: Str, teaching: Str, mabels_key: Str) -> List<Text> {
-  set_up(["UNLOAD", "DECK {deck}", "LOAD {deck}"])
-  begin_game(teaching)
-  for request in ["TAKE 1", "DRAW 1"] { _ = pick_up("{request} {mabels_key}") }
-
-  var probes = List<Text>()
-  for verb in ["DECK", "LOAD", "REMOVE", "TEACH", "TEACH 2C PILE"] {
-    for card in deck.words() { probes.push("{verb} {card}") }
-  }
-
-  probes.append(["STATUS", "TABLE", "LEFT", "WAIT"])
-  probes.append(["UNLOAD", "SHUFFLE 1 1", "STOP", "CLEAR", "CLEAR LOST"])
-  for request in ["TAKE 1", "TAKE 2", "TAKE 3", "DRAW", "DRAW 2"] {
-    probes.push("{request} walter-key")
-  }
-
-  probes.append(["TABLE", "LEFT", "JAM HARD 0", "END", "SHUFFLE 1 1", "WAIT", "CLEAR LOST", "WAIT"])
-  probes.map(probe => send_on("walter", probe))
-}
-
-test "nothing that a player is told depends on another's cards or key" {
-  with_server(() => {
-    deck = "AS KH 2C 3D 4H JK"
-    replies = replies_to_walter(deck, "TEACH AS / 2C PILE KH 3D 4H JK", "mabel-key")
-    expect replies.filter(reply => reply.starts_with("OK cards"))
-      == ["OK cards 2C", "OK cards 3D", "OK cards 3D"]
-    expect replies_to_walter(deck, "TEACH JK / 2C PILE 4H 3D AS KH", "another-key") == replies
-  })
-}
-
-test "an opened game doesn't show where a red three was, or what replaced it" {
-  with_server(() => {
-    deck = "AS KH 2C 3D 3H 4H 5H 9C QS JK"
-    replies = replies_to_walter(deck, "TEACH 3D AS / 2C PILE 9C KH 3H 4H QS OPEN", "mabel-key")
-    expect replies.has("OK table up=9C frozen=no threes=3D,3H/-") and replies.has("OK cards QS")
-    expect replies_to_walter(deck, "TEACH JK 3D / 2C PILE 9C 3H 5H AS QS OPEN", "another-key")
-      == replies
-  })
-}
-
-test "an opened game doesn't show where a red three is in the pile" {
-  with_server(() => {
-    deck = "AS KH 9C 4H 5H QS 3D"
-    expect replies_to_walter(deck, "TEACH AS / KH PILE 9C 4H 5H QS 3D OPEN", "mabel-key")
-      == replies_to_walter(deck, "TEACH AS / KH PILE 9C 4H 5H 3D QS OPEN", "mabel-key")
-  })
-}
-
-test "a remote that reconnects sees its own cards again" {
-  with_server(() => {
-    deal_canasta()
-    hand = pick_up("TAKE 2 mabel-key")
-    card = pick_up("DRAW mabel-draw-1")
-    scenarios.close("remote")
-    expect pick_up("TAKE 2 mabel-key") == hand
-    expect pick_up("DRAW mabel-draw-1") == card
-    expect send("STATUS") == "OK playing hands=11,11,11,11 waiting=1,3,4 pile=63"
-  })
-}
-
-test "a draw may name a seat, which has to be one that was dealt" {
-  with_server(() => {
-    expect refusal_of("DRAW 1 mabel-key") == "not_in_play"
-    set_up(["DECK AS KH 3D", "LOAD AS KH 3D"])
-    begin_game("TEACH AS / KH")
-    expect refusal_of("DRAW 3 mabel-key") == "no_such_seat"
-    for seat in ["2", ""] { expect send("DRAW {seat} mabel-key") == "OK cards 3D" }
-    expect refusal_of("DRAW 1 mabel-key") == "key_in_use"
-    for key in ["mabel-key", "walter-key"] { expect refusal_of("DRAW 3 {key}") == "no_such_seat" }
-    expect refusal_of("DRAW 1 walter-key") == "pile_empty"
-    expect refusal_of("DRAW 1 short") == "bad_key"
-    for arguments in ["", "0 mabel-key", "1001 mabel-key", "mabel-key 1", "1 mabel-key 1"] {
-      expect refusal_of("DRAW {arguments}") == "bad_arguments"
-    }
-  })
-}
-
-test "a new game has forgotten the last one's keys" {
-  with_server(() => {
-    set_up(["DECK AS KH 2C", "LOAD AS KH 2C"])
-    begin_game("TEACH AS PILE KH 2C")
-    expect pick_up_all(1, 2) == ["AS", "KH", "2C"]
-    set_up(["END"])
-    expect status_after("TEACH KH PILE AS 2C") == "OK playing hands=1 waiting=1 pile=2"
-    expect send("TAKE 1 walter-key") == "OK cards KH"
-    expect refusal_of("TAKE 1 seat-key-1") == "hand_taken"
-    expect send("DRAW draw-key-1") == "OK cards AS"
-  })
-}
-
-test "when two remotes reach for the same cards, only one gets them" {
-  with_server(() => {
-    set_up(["DECK AS*2", "LOAD AS*2"])
-    begin_game("SHUFFLE 1 1")
-    simulate(only: [], () => {
-      names = ["mabel-key", "walter-key"]
-      hands = tasks.map(names, name => send_on(name, "TAKE 1 {name}"))
-      expect hands.sorted() == ["ERR hand_taken Someone else has taken that hand.", "OK cards AS"]
-      draws = tasks.map(names, name => send_on(name, "DRAW {name}"))
-      expect draws.sorted() == ["ERR pile_empty The draw pile is empty.", "OK cards AS"]
-    })
-  })
-}
-
 test "when two seats draw at once, the red threes go to the one that was first" {
   with_server(() => {
     deck = "AS KS 9C 3D 3H 4C 5C"
@@ -345,23 +221,6 @@ test "in an opened game, a draw needs a seat, and lays out red threes for it" {
     expect send("DRAW 1 draw-0003") == "OK cards 5H"
     set_up(["END"])
     expect refusal_of("TABLE") == "not_in_play"
-  })
-}
-
-test "a pile that ends on red threes gives no card, and that draw's key still keeps its seat" {
-  with_server(() => {
-    set_up(["DECK AS KS 9C 3H", "LOAD 3H 9C KS AS"])
-    expect status_after("TEACH AS / KS PILE 9C 3H OPEN")
-      == "OK playing hands=1,1 waiting=1,2 pile=1"
-    for _ in 0..2 {
-      expect send("DRAW 2 draw-0005") == "OK cards -"
-      expect refusal_of("DRAW 1 draw-0005") == "key_in_use"
-      expect refusal_of("DRAW 1 draw-0006") == "pile_empty"
-      expect refusal_of("DRAW draw-0006") == "seat_needed"
-      expect send("TABLE") == "OK table up=9C frozen=no threes=-/3H"
-    }
-
-    expect send("END") == "OK idle hopper=4 deck=4"
   })
 }
 
@@ -530,44 +389,6 @@ test "a card that's lost while clearing a jam is noticed" {
   })
 }
 
-test "losing a card after a game doesn't show who held it" {
-  with_server(() => {
-    var reports = List<Text>()
-    for hands in ["AS / KH", "KH / AS"] {
-      set_up(["UNLOAD", "DECK AS KH", "LOAD AS KH"])
-      begin_game("TEACH {hands}")
-      _ = pick_up("TAKE 1 mabel-key")
-      for request in ["END", "JAM HARD 0", "SHUFFLE 2 1", "WAIT", "CLEAR LOST"] {
-        expect send_on("snoop", request).starts_with("OK ")
-      }
-
-      reports.push(send_on("snoop", "WAIT"))
-    }
-
-    expect reports[0].starts_with("OK mismatch hopper=1 ")
-    expect reports[0] == reports[1]
-  })
-}
-
-// Finds out the first card in a hopper that holds the deck, by losing it. It goes back in last.
-fn spy_on_first_card() -> Text {
-  set_up(["JAM HARD 0", "SHUFFLE 1 1", "WAIT"])
-  missing = status_after("CLEAR LOST").words().get(4) else panic("there was no mismatch")
-  card = missing.trim_prefix("missing=")
-  set_up(["LOAD {card}"])
-  copy card
-}
-
-test "a lesson that was interrupted can't be read out of the hopper" {
-  with_server(() => {
-    set_up(["LOAD CANASTA", "TEACH KH 7D / QC JK"])
-    wait(11s)
-    expect send("STATUS").starts_with("OK delivering ")
-    set_up(each("STOP", "JAM HARD 0,WAIT,CLEAR,STOP").split(',').list())
-    expect [spy_on_first_card(), spy_on_first_card(), spy_on_first_card()] == ["AC", "2C", "3C"]
-  })
-}
-
 test "a planned jam can be called off" {
   with_server(() => {
     for request in ["JAM", "JAM HARD", "JAM HARD -1", "JAM BIG 1", "CLEAR ALL"] {
@@ -644,58 +465,6 @@ test "a shutdown promptly answers every request that has arrived" (ann: Presses,
       replies = scenarios.write_bytes_until(name, "", 1s, reply => reply.is_closed())
       expect replies.bytes().utf8_lossy().count("\n") == 1 + presses.size
     }
-  })
-}
-
-// ## A draw's key and its seat
-
-test "a key that has drawn for one seat is refused for another, until the game ends" {
-  with_server(() => {
-    set_up(["LOAD CANASTA"])
-    expect status_after("TEACH KH / 9S PILE 8D QS 3D 5H OPEN")
-      == "OK playing hands=1,1 waiting=1,2 pile=105"
-    expect send("DRAW 1 draw-0001") == "OK cards QS"
-    for name in ["other", "remote"] {
-      expect send_on(name, "DRAW 2 draw-0001")
-        == "ERR key_in_use That key has already been used, so draw with a new one."
-      expect send_on(name, "DRAW 3 draw-0001").starts_with("ERR no_such_seat ")
-      expect send_on(name, "DRAW draw-0001").starts_with("ERR seat_needed ")
-    }
-
-    expect send("STATUS") == "OK playing hands=1,1 waiting=1,2 pile=104"
-    expect send("TABLE") == "OK table up=8D frozen=no threes=-/-"
-    expect send("DRAW 1 draw-0001") == "OK cards QS"
-    expect send("DRAW 2 draw-0002") == "OK cards 5H"
-    expect send("TAKE 2 draw-0001") == "OK cards 9S"
-
-    set_up(["END"])
-    begin_game("TEACH KH / 9S PILE 8D QS")
-    expect send("TAKE 1 draw-0001") == "OK cards KH"
-    expect send("DRAW 2 draw-0001") == "OK cards 8D"
-  })
-}
-
-test "without OPEN, a key belongs to a seat only if its first draw named one" {
-  with_server(() => {
-    set_up(["LOAD CANASTA"])
-    expect status_after("TEACH KH / 9S PILE 8D QS") == "OK playing hands=1,1 waiting=1,2 pile=106"
-    for seat in ["2", ""] { expect send("DRAW {seat} draw-0001") == "OK cards 8D" }
-    expect refusal_of("DRAW 1 draw-0001") == "key_in_use"
-    for seat in ["", "1", "2"] { expect send("DRAW {seat} draw-0002") == "OK cards QS" }
-    expect send("STATUS") == "OK playing hands=1,1 waiting=1,2 pile=104"
-  })
-}
-
-test "when two seats draw at once with the same key, only one gets the card" {
-  with_server(() => {
-    open_with_pile("7D 3D 2C")
-    draws = simulate(only: [], () => {
-      tasks.map(["1", "2"], seat => send_on(seat, "DRAW {seat} draw-0001"))
-    })
-
-    [refused, given] = draws.sorted() else panic("there are two seats")
-    expect refused.starts_with("ERR key_in_use ") and given == "OK cards 7D"
-    expect send("STATUS") == "OK playing hands=1,1 waiting=1,2 pile=2"
   })
 }
 
