@@ -1,7 +1,7 @@
 import ./card_codes { cards_from, sorted_codes }
 import ./dice { Dice }
 
-fn Machine.run_until_stopped(edit self) {
+fn Machine.run_until_halted(edit self) {
   while @is_running() { @tick() }
 }
 
@@ -15,9 +15,9 @@ test "whichever card jams, the prepared deal still comes out" {
   // There are five passes of seven cards.
   machine.plan_jam(PlannedJam { kind, after: each(0..35) })
   machine.start(Request.teaching([order], []))
-  machine.run_until_stopped()
+  machine.run_until_halted()
   if kind is :hard { machine.clear_jam() } else { expect machine.retries == 1 }
-  machine.run_until_stopped()
+  machine.run_until_halted()
   expect machine.take_hand(0, "mabel-key") == order
 }
 
@@ -27,10 +27,10 @@ test "losing the only card leaves a mismatch, and an empty hopper can't jam" {
   machine.load(cards_from("AS"))
   machine.plan_jam(PlannedJam { kind: :hard, after: each(0..3) })
   machine.start(Request.shuffle(1, 1))
-  machine.run_until_stopped()
+  machine.run_until_halted()
   machine.clear_jam_and_lose_card()
   machine.plan_jam(PlannedJam { kind: :hard, after: 0 })
-  machine.run_until_stopped()
+  machine.run_until_halted()
   expect machine.phase == :mismatch([], Mismatch { missing: cards_from("AS"), extra: [] })
 }
 
@@ -47,7 +47,7 @@ fn shuffling(deck: Str, stack: Str, pocket_count: PocketCount = 2) -> Machine {
 
 // Finishes the deal with one sequence of random numbers, and returns the hand.
 fn hand_from(take machine: Machine, number: Size) -> List<Card> {
-  with Random = Dice { number } { machine.run_until_stopped() }
+  with Random = Dice { number } { machine.run_until_halted() }
   machine.take_hand(0, "mabel-key")
 }
 
@@ -76,7 +76,7 @@ test "wherever it jammed, a deal that begins again owes nothing to its first shu
 
   // There are four passes of four cards.
   machine.plan_jam(PlannedJam { kind: :hard, after: each(0..16) })
-  with Random = Dice { number: each(0, 17) } { machine.run_until_stopped() }
+  with Random = Dice { number: each(0, 17) } { machine.run_until_halted() }
   machine.clear_jam()
   for number in 0..24 {
     expect hand_from(machine, number) == hand_from(shuffling(deck, deck), number)
@@ -85,7 +85,7 @@ test "wherever it jammed, a deal that begins again owes nothing to its first shu
 
 test "a canasta deal draws a random number for every place" {
   var machine = shuffling("CANASTA", "JK*4 PACK*2")
-  machine.run_until_stopped()
+  machine.run_until_halted()
   expect Random.below.calls.map(call => call.args.n) == List.filled_by(108, done => 108 - done)
 }
 
@@ -167,13 +167,13 @@ test "whatever is pressed, no card goes astray, and a complete deck can still be
 
   machine.plan_jam(none)
   if machine.phase is :jammed(_, _) { machine.clear_jam() }
-  machine.run_until_stopped()
+  machine.run_until_halted()
   if machine.phase is :playing(_) { machine.end_play() }
   expect sorted_codes(machine.hopper()) == sorted_codes(owned)
 
   machine.remove(owned)
   machine.load(machine.deck.reversed())
   machine.start(Request.teaching([machine.deck], []))
-  machine.run_until_stopped()
+  machine.run_until_halted()
   expect machine.take_hand(0, "mabel-key") == machine.deck
 }

@@ -95,7 +95,7 @@ pub fn Room.begin_wait(edit self) -> WaiterId? {
   waiter
 }
 
-pub fn Room.has_halted_for(self, waiter: WaiterId) -> Bool { @halts.get(waiter) is some(some(_)) }
+pub fn Room.has_halt(self, waiter: WaiterId) -> Bool { @halts.get(waiter) is some(some(_)) }
 
 // The status at the waiter's halt, or as it stands if that hasn't come.
 pub fn Room.status_for(self, waiter: WaiterId) -> Text {

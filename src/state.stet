@@ -8,8 +8,8 @@ import ./room { Room, WaiterId }
 
 pub shared port Shared = SharedState<Room>
 
-// Wakes its waiters when the machine starts or stops running.
-pub const started_or_stopped = tasks.Notify.new()
+// Wakes its waiters when the machine starts or halts.
+pub const started_or_halted = tasks.Notify.new()
 
 pub fn change<R: Owned, E>(
   action: pure fn(edit Machine) -> R fails E allowing clock.Rerunnable,
@@ -17,7 +17,7 @@ pub fn change<R: Owned, E>(
   shared_state.change(Shared, (room, tx) => {
     was_running = room.machine.is_running()
     answer = room.change(action)
-    if room.machine.is_running() != was_running { tx.wake_all(started_or_stopped) }
+    if room.machine.is_running() != was_running { tx.wake_all(started_or_halted) }
     answer
   })
 }
@@ -35,13 +35,13 @@ pub fn begin_wait() -> Waiter? {
 
 fn end_wait(id: WaiterId) { shared_state.change(Shared, (room, _) => room.end_wait(id)) }
 
-pub fn Waiter.has_halt(self) -> Bool { shared_state.read(Shared, room => room.has_halted_for(@id)) }
+pub fn Waiter.has_halt(self) -> Bool { shared_state.read(Shared, room => room.has_halt(@id)) }
 
 pub fn Waiter.status(self) -> Text { shared_state.read(Shared, room => room.status_for(@id)) }
 
 // Moves a card each `card_time` while the machine is running, until the server shuts down.
 pub fn run_motor(card_time: Duration) {
-  while started_or_stopped.wait_until(forever, is_running) and tasks.sleep(card_time) is :woke {
+  while started_or_halted.wait_until(forever, is_running) and tasks.sleep(card_time) is :woke {
     tasks.isolated(() => change((edit machine) => machine.tick())) catch report {
       Log.line("a deal was stopped by a bug: {report}")
       change((edit machine) => machine.stop()) catch _ {}  // A remote may have stopped it first.

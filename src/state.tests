@@ -15,7 +15,7 @@ BrokenRandom is Random {
 
 fn deal_and_wait(request: Request) {
   change((edit machine) => machine.start(request))
-  expect started_or_stopped.wait_until(1m, () => not is_running())
+  expect started_or_halted.wait_until(1m, () => not is_running())
 }
 
 test "a panic stops only its own deal, which is logged and gives back every card"
@@ -55,6 +55,6 @@ test "waiters that are slow to look each keep their own halt, until they go"
   ids = waiters.map(waiter => waiter.id)
   waiters.clear()
   for id in ids {
-    expect not shared_state.read(Shared, room => room.has_halted_for(id))
+    expect not shared_state.read(Shared, room => room.has_halt(id))
   }
 }

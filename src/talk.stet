@@ -53,7 +53,7 @@ fn wait_for_halt(edit connection: listener.Connection) -> Text {
   connection.flush()
   for _ in 0..max_wait_seconds {
     if listener.is_draining() { break }
-    outcome = connection.wait_for(state.started_or_stopped, 1s, () => waiter.has_halt())
+    outcome = connection.wait_for(state.started_or_halted, 1s, () => waiter.has_halt())
     if outcome is :condition_met { break }
   }
 
