@@ -149,14 +149,20 @@ pub fn Machine.is_running(self) -> Bool { @phase is :running(_) }
 
 // ## Between deals
 
-// The hopper can be reached only between deals.
-fn Machine.hopper(self) -> List<Card> {
+fn Machine.check_between_deals(self) {
   match @phase {
-    :idle(hopper) | :mismatch(hopper, _) => hopper
+    :idle(_) | :mismatch(_, _) => {}
     :running(_) => fail Refusal.busy
     :jammed(_, _) => fail Refusal.jammed
     :playing(_) => fail Refusal.in_play
   }
+}
+
+// The hopper can be reached only between deals.
+fn Machine.hopper(self) -> List<Card> {
+  @check_between_deals()
+  :idle(hopper) | :mismatch(hopper, _) = @phase else never
+  hopper
 }
 
 // Adds cards to the hopper, to be fed after those that are already there.
@@ -186,7 +192,7 @@ pub fn Machine.unload(edit self) {
   claim succeeds == (old self).is_between_deals()
   claim if succeeds { @held().is_empty() }
 
-  _ = @hopper()
+  @check_between_deals()
   @phase = :idle([])
 }
 

@@ -56,6 +56,8 @@ pub fn carry_out(edit machine: Machine, command: Command) -> Text {
   }
 
   match command {
+    // The server never gets here, since talk.stet answers these two without changing the machine.
+    // This arm gives the same status line, so that the proofs about replies cover every command.
     :status | :wait => {}
     :declare(deck) => machine.declare(deck)
     :load(stack) => machine.load(stack)

@@ -1,5 +1,6 @@
-// The one machine that all connections share, and the motor that drives it. A change runs on a
-// draft, so a command that's refused leaves the machine as it was.
+// The one machine that all connections share, the remotes that are waiting for it to halt, and the
+// motor that drives it. A change runs on a draft, so a command that's refused leaves the machine as
+// it was.
 import clock
 import shared_state { SharedState }
 import tasks
@@ -8,7 +9,7 @@ import ./room { Room, WaiterId }
 
 pub shared port Shared = SharedState<Room>
 
-// Wakes its waiters when the machine starts or halts.
+// Wakes the motor when the machine starts, and the waiting remotes when it halts.
 pub const started_or_halted = tasks.Notify.new()
 
 pub fn change<R: Owned, E>(

@@ -58,7 +58,7 @@ pub fn table_line(machine: Machine) -> Text {
 
 fn face_up_line(upcards: [Card], threes: [LaidThree], seat_count: Size) -> Text {
   up = with_commas(upcards.map(card => card.code()))
-  frozen = if upcards.size > 1 { "yes" } else { "no" }
+  frozen = if upcards.any(card => card.freezes()) { "yes" } else { "no" }
   by_seat = List.filled_by(seat_count, seat => {
     with_commas(threes.filter(three => three.seat == seat).map(three => three.card.code()))
   })

@@ -1,6 +1,7 @@
 #!/bin/bash
-# Runs the built server on real sockets: a shuffle, the largest openings, the largest teaching deal
-# with a jam, a port that's taken, a full server and a shutdown. The test runner sets PROGRAM and
+# Runs the built server on real sockets: a shuffle, the largest openings, LEFT down the longest
+# pile, the most draws with the longest keys, the largest teaching deal with a jam, a port that's
+# taken, a full server and a shutdown. It tries bad options first. The test runner sets PROGRAM and
 # PORT.
 set -e
 trap 'kill "$pid" 2> /dev/null || true' EXIT
