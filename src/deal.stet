@@ -3,7 +3,7 @@
 // A caller picks up cards with a key that it makes up. The same key shows the same cards again, so
 // a lost reply or a button that's pressed twice does no harm, and no other key ever shows them.
 import ./cards { Card }
-import ./opening { LaidThree, Opening, red_threes }
+import ./opening { LaidThree, Layout, red_threes }
 import ./refusal { Refusal }
 import ./request { Count }
 
@@ -15,36 +15,36 @@ pub type Deal {
   pub readonly hand_sizes: List<Count>,
   pub readonly is_opened: Bool,
   order: List<Card>,  // as it was delivered, and what's left of the pile is the end of it
-  hands: List<Card>,  // one after another, as they stand after any opening
-  pub readonly upcards: List<Card>,
-  pub readonly threes: List<LaidThree>,
+  layout: Layout,     // as it stands after any opening, with the threes that draws have laid out
   drawn: List<Card> = [],
   hand_keys: List<PickupKey?>,      // the key that took each hand
   draw_keys: List<PickupKey> = [],  // the key that made each draw
   draw_seats: List<Size?> = [],     // the seat that each draw first named, if any
 }
-  claim @hand_keys.size == @hand_sizes.size and @hands.size == @hand_sizes.sum()
+  claim @hand_keys.size == @hand_sizes.size and @layout.hands.size == @hand_sizes.sum()
   claim @draw_seats.size == @draw_keys.size
-  claim @hands.size + @upcards.size + @threes.size + @drawn.size <= @order.size
+  claim @layout.size() + @drawn.size <= @order.size
 
   // Only the last draw can go without a card, when the pile ends on red threes.
   claim @draw_keys.size == @drawn.size
     or (@draw_keys.size == @drawn.size + 1 and @is_opened and @pile().is_empty())
 
   // **Every card is in exactly one place.**
-  claim is_permutation(@hands + @upcards + opening.cards_of(@threes) + @drawn + @pile(), @order)
+  claim is_permutation(@layout.cards() + @drawn + @pile(), @order)
 
   // **In an opened game, no hand and no draw has a red three.**
   claim if @is_opened {
-    every card in @hands + @drawn { not card.is_red_three() }
+    every card in @layout.hands + @drawn { not card.is_red_three() }
   }
 
   claim if @is_opened {
-    opening.are_turned_from(@upcards, @order[@hands.size..])
-      and opening.are_replaced(@hands, @order[..@hands.size])
-      and opening.are_laid_out(@threes, @hand_sizes.size)
+    opening.are_turned_from(@layout.upcards, @order[@layout.hands.size..])
+      and opening.are_replaced(@layout.hands, @order[..@layout.hands.size])
+      and opening.are_laid_out(@layout.threes, @hand_sizes.size)
   } else {
-    (@hands + @drawn).is_prefix_of(@order) and @upcards.is_empty() and @threes.is_empty()
+    (@layout.hands + @drawn).is_prefix_of(@order)
+      and @layout.upcards.is_empty()
+      and @layout.threes.is_empty()
   }
 
   claim every method { @follows(old self) }
@@ -57,9 +57,9 @@ pub spec fn Deal.follows(self, before: Deal) -> Bool {
   @order == before.order
     and @hand_sizes == before.hand_sizes
     and @is_opened == before.is_opened
-    and @hands == before.hands
-    and @upcards == before.upcards
-    and before.threes.is_prefix_of(@threes)
+    and @layout.hands == before.layout.hands
+    and @layout.upcards == before.layout.upcards
+    and before.layout.threes.is_prefix_of(@layout.threes)
     and before.drawn.is_prefix_of(@drawn)
     and @hand_keys.size == before.hand_keys.size
     and before.draw_keys.is_prefix_of(@draw_keys)
@@ -105,7 +105,7 @@ pub spec fn Deal.is_after_taking(self, before: Deal, seat: Int, key: PickupKey) 
     and @draw_keys == before.draw_keys
     and @draw_seats == before.draw_seats
     and @drawn == before.drawn
-    and @threes == before.threes
+    and @layout.threes == before.layout.threes
     and every other, holder in before.hand_keys { other == seat or @hand_keys[other] == holder }
 }
 
@@ -132,8 +132,8 @@ pub spec fn Deal.is_after_drawing(self, before: Deal, seat: Size?, key: PickupKe
     } else {
       @draw_keys == before.draw_keys + [key]
         and @draw_seats == before.draw_seats + [seat]
-        and @threes.size == before.threes.size + laid.size
-        and (every at, three in @threes[before.threes.size..] {
+        and @layout.threes.size == before.layout.threes.size + laid.size
+        and (every at, three in @layout.threes[before.layout.threes.size..] {
           three.card == laid[at] and seat == three.seat
         })
         and @drawn == before.drawn + before.pile()[laid.size..].first_items(1)
@@ -165,14 +165,12 @@ pub proof fn Deal.card_stays_with_its_seat(
 pub spec fn Deal.dealt(self) -> [Card] { @order }
 
 // The cards that are still face down in the pile, from the top.
-pub spec fn Deal.pile(self) -> [Card] {
-  @order[@hands.size + @upcards.size + @threes.size + @drawn.size..]
-}
+pub spec fn Deal.pile(self) -> [Card] { @order[@layout.size() + @drawn.size..] }
 
 pub spec fn Deal.hand(self, seat: Int) -> [Card] {
   require 0 <= seat < @hand_sizes.size
 
-  request.hand_in(@hands, @hand_sizes, seat)
+  request.hand_in(@layout.hands, @hand_sizes, seat)
 }
 
 // Whether two deals look alike to someone who sees only the face-up cards, and the others' backs.
@@ -180,8 +178,8 @@ pub spec fn Deal.looks_like(self, other: Deal) -> Bool {
   @hand_sizes == other.hand_sizes
     and @order.size == other.order.size
     and @is_opened == other.is_opened
-    and @upcards == other.upcards
-    and @threes == other.threes
+    and @layout.upcards == other.layout.upcards
+    and @layout.threes == other.layout.threes
     and @drawn.size == other.drawn.size
     and @draw_keys.size == other.draw_keys.size
     and @hand_keys.map(key => key is none) == other.hand_keys.map(key => key is none)
@@ -248,13 +246,13 @@ pub proof fn Deal.promises_alike(self, other: Deal) {
 
 proof fn Deal.hidden_threes_are_in_pile(self) {
   require @is_opened
-  claim red_threes(@pile()) == red_threes(@order) - red_threes(@upcards) - @threes.size
+  claim red_threes(@pile())
+    == red_threes(@order) - red_threes(@layout.upcards) - @layout.threes.size
 
   // The hands and the draws are the only other cards that aren't face up.
-  prove red_threes(@hands + @drawn) == 0
-  prove red_threes(opening.cards_of(@threes)) == @threes.size
-  prove red_threes(@hands + @upcards + opening.cards_of(@threes) + @drawn + @pile())
-    == red_threes(@order)
+  prove red_threes(@layout.hands + @drawn) == 0
+  prove red_threes(opening.cards_of(@layout.threes)) == @layout.threes.size
+  prove red_threes(@layout.cards() + @drawn + @pile()) == red_threes(@order)
 }
 
 pub fn Deal.new(order: [Card], hand_sizes: [Count], is_opened: Bool = false) -> Deal {
@@ -263,19 +261,17 @@ pub fn Deal.new(order: [Card], hand_sizes: [Count], is_opened: Bool = false) -> 
   claim result.dealt() == order and result.hand_sizes == hand_sizes and result.is_untouched()
   claim result.is_opened == is_opened
 
-  Opening { hands, upcards, threes } = if is_opened {
+  layout = if is_opened {
     opening.open(order, hand_sizes)
   } else {
-    Opening { hands: copy order[..hand_sizes.sum()] }
+    Layout.as_delivered(order, hand_sizes.sum())
   }
 
   Deal {
     hand_sizes: copy hand_sizes,
     is_opened,
     order: copy order,
-    hands,
-    upcards,
-    threes,
+    layout,
     hand_keys: List<PickupKey?>.filled(hand_sizes.size, none),
   }
 }
@@ -291,7 +287,7 @@ pub fn Deal.take_hand(edit self, seat: Size, key: PickupKey) -> List<Card> {
   if @hand_keys[seat] is some(holder) and holder != key { fail Refusal.hand_taken }
   @hand_keys[seat] = key
   start = @hand_sizes[..seat].sum()
-  copy @hands[start..start + @hand_sizes[seat]]
+  copy @layout.hands[start..start + @hand_sizes[seat]]
 }
 
 // There's no card if the pile of an opened game ends on red threes.
@@ -328,16 +324,18 @@ pub fn Deal.draw(edit self, seat: Size?, key: PickupKey) -> Card? {
   @draw_seats.push(seat)
   for depth, card in pile {
     invariant @drawn == old @drawn and (depth == 0 or @is_opened)
-    invariant @threes.size == old @threes.size + depth and (old @threes).is_prefix_of(@threes)
-    invariant opening.cards_of(@threes) == opening.cards_of(old @threes) + pile[..depth]
+    invariant @layout.threes.size == old @layout.threes.size + depth
+      and (old @layout.threes).is_prefix_of(@layout.threes)
+    invariant opening.cards_of(@layout.threes)
+      == opening.cards_of(old @layout.threes) + pile[..depth]
     invariant every at in 0..depth {
       pile[at].is_red_three()
-        and @threes[old @threes.size + at].card == pile[at]
-        and seat == @threes[old @threes.size + at].seat
+        and @layout.threes[old @layout.threes.size + at].card == pile[at]
+        and seat == @layout.threes[old @layout.threes.size + at].seat
     }
 
     if @is_opened and card.is_red_three() and seat is some(named) {
-      @threes.push(LaidThree { seat: named, card })
+      @layout.threes.push(LaidThree { seat: named, card })
     } else {
       @drawn.push(card)
       prove pile == pile[..depth] + [card] + @pile() and pile == (old self).pile()
@@ -346,13 +344,11 @@ pub fn Deal.draw(edit self, seat: Size?, key: PickupKey) -> Card? {
   }
 
   prove @pile().is_empty() and pile == (old self).pile()
-  prove opening.cards_of(@threes) == opening.cards_of(old @threes) + pile
+  prove opening.cards_of(@layout.threes) == opening.cards_of(old @layout.threes) + pile
   none
 }
 
-pub fn Deal.pile_size(self) -> Size {
-  @order.size - @hands.size - @upcards.size - @threes.size - @drawn.size
-}
+pub fn Deal.pile_size(self) -> Size { @order.size - @layout.size() - @drawn.size }
 
 // Red threes at the bottom of an opened pile take a draw of their own. Counting it would give away
 // the bottom card, so it's left out until they're all that remains, which anyone can work out.
@@ -365,3 +361,8 @@ pub fn Deal.draws_left(self) -> Size {
 
 // Whether each hand has been picked up.
 pub fn Deal.taken(self) -> List<Bool> { @hand_keys.map(key => key is not none) }
+
+// Only the face-up part of the layout leaves this module.
+pub fn Deal.upcards(self) -> [Card] { @layout.upcards }
+
+pub fn Deal.threes(self) -> [LaidThree] { @layout.threes }

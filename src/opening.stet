@@ -6,12 +6,24 @@ import ./request { Count }
 // A red three that's face up, and the seat that it's for.
 pub data LaidThree { seat: Size, card: Card }
 
-// The pile has given up one card from its top for each of the upcards and each of the threes.
-pub data Opening {
+// The hands and the face-up cards of a game. It has only hands when the cards are delivered, and
+// the pile then gives up one card from its top for each of the upcards and each of the threes.
+pub data Layout {
   hands: List<Card>,             // one after another
   upcards: List<Card> = [],      // in the order that they were turned
   threes: List<LaidThree> = [],  // in the order that they were laid out
 }
+
+// Every game begins like this, and one that isn't opened stays so.
+pub fn Layout.as_delivered(order: [Card], hands_size: Size) -> Layout {
+  proved require hands_size <= order.size
+
+  Layout { hands: copy order[..hands_size] }
+}
+
+pub fn Layout.size(self) -> Int { @hands.size + @upcards.size + @threes.size }
+
+pub spec fn Layout.cards(self) -> [Card] { @hands + @upcards + cards_of(@threes) }
 
 // Whether the hands leave enough cards for an opening, however the deck is ordered.
 pub fn has_room(deck: [Card], hand_sizes: [Count]) -> Bool {
@@ -40,20 +52,18 @@ pub spec fn are_laid_out(threes: [LaidThree], seat_count: Int) -> Bool {
 pub spec fn cards_of(threes: [LaidThree]) -> [Card] { threes.map(three => three.card) }
 
 // No card is lost or doubled: these are just the cards at the start of the order.
-pub spec fn Opening.comes_from(self, order: [Card]) -> Bool {
-  @size() <= order.size and is_permutation(@hands + @upcards + cards_of(@threes), order[..@size()])
+pub spec fn Layout.comes_from(self, order: [Card]) -> Bool {
+  @size() <= order.size and is_permutation(@cards(), order[..@size()])
 }
 
-fn Opening.size(self) -> Int { @hands.size + @upcards.size + @threes.size }
-
 // The pile has a card to replace each red three that isn't face up yet.
-spec fn Opening.can_finish(self, order: [Card]) -> Bool {
+spec fn Layout.can_finish(self, order: [Card]) -> Bool {
   @comes_from(order) and red_threes(@hands) + red_threes(order[@size()..]) <= order.size - @size()
 }
 
 pub spec fn red_threes(list: [Card]) -> Int { list.count(card => card.is_red_three()) }
 
-pub fn open(order: [Card], hand_sizes: [Count]) -> Opening {
+pub fn open(order: [Card], hand_sizes: [Count]) -> Layout {
   proved require has_room(order, hand_sizes)
   claim never panics
   claim result.comes_from(order)
@@ -61,25 +71,25 @@ pub fn open(order: [Card], hand_sizes: [Count]) -> Opening {
   claim are_replaced(result.hands, order[..hand_sizes.sum()])
   claim are_laid_out(result.threes, hand_sizes.size)
 
-  var opening = turn_up(order, hand_sizes.sum()), start = 0
+  var layout = turn_up(order, hand_sizes.sum()), start = 0
   for seat, size in hand_sizes {
-    invariant start == hand_sizes[..seat].sum() and opening.hands.size == hand_sizes.sum()
-    invariant opening.can_finish(order) and are_laid_out(opening.threes, hand_sizes.size)
+    invariant start == hand_sizes[..seat].sum() and layout.hands.size == hand_sizes.sum()
+    invariant layout.can_finish(order) and are_laid_out(layout.threes, hand_sizes.size)
 
     for at in start..start + size {
-      invariant opening.can_finish(order) and are_laid_out(opening.threes, hand_sizes.size)
-      invariant opening.is_replaced_before(at, order) and opening.hands.size == hand_sizes.sum()
+      invariant layout.can_finish(order) and are_laid_out(layout.threes, hand_sizes.size)
+      invariant layout.is_replaced_before(at, order) and layout.hands.size == hand_sizes.sum()
 
-      opening.replace_red_three(order, seat, at)
+      layout.replace_red_three(order, seat, at)
     }
 
     start += size
   }
 
-  opening
+  layout
 }
 
-spec fn Opening.is_replaced_before(self, end: Int, order: [Card]) -> Bool {
+spec fn Layout.is_replaced_before(self, end: Int, order: [Card]) -> Bool {
   @hands.size <= order.size and every at, card in @hands {
     if at < end {
       not card.is_red_three() and (card == order[at] or order[at].is_red_three())
@@ -89,7 +99,7 @@ spec fn Opening.is_replaced_before(self, end: Int, order: [Card]) -> Bool {
   }
 }
 
-fn turn_up(order: [Card], hands_size: Size) -> Opening {
+fn turn_up(order: [Card], hands_size: Size) -> Layout {
   proved require order.size - hands_size > order.count(card => card.freezes())
   claim never panics
   claim result.hands == order[..hands_size] and result.threes.is_empty()
@@ -103,11 +113,11 @@ fn turn_up(order: [Card], hands_size: Size) -> Opening {
   prove pile == pile[..last] + [pile[last]] + rest
   prove pile[..last].count(card => card.freezes()) == last
   prove red_threes(order[..hands_size]) <= order[..hands_size].count(card => card.freezes())
-  Opening { hands: copy order[..hands_size], upcards: copy pile[..last + 1] }
+  Layout { ..Layout.as_delivered(order, hands_size), upcards: copy pile[..last + 1] }
 }
 
 // If that place in the hands has a red three, it takes cards from the pile until it has another.
-fn Opening.replace_red_three(edit self, order: [Card], seat: Size, at: Size) {
+fn Layout.replace_red_three(edit self, order: [Card], seat: Size, at: Size) {
   proved require @can_finish(order) and at < @hands.size
   claim never panics
   claim @can_finish(order) and @upcards == old @upcards

@@ -53,7 +53,7 @@ pub proof fn line_hides_the_cards(one: Machine, other: Machine) {
 
 pub fn table_line(machine: Machine) -> Text {
   :playing(deal) = machine.phase else fail Refusal.not_in_play
-  face_up_line(deal.upcards, deal.threes, deal.hand_sizes.size)
+  face_up_line(deal.upcards(), deal.threes(), deal.hand_sizes.size)
 }
 
 fn face_up_line(upcards: [Card], threes: [LaidThree], seat_count: Size) -> Text {
