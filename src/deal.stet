@@ -2,6 +2,11 @@
 //
 // A caller picks up cards with a key that it makes up. The same key shows the same cards again, so
 // a lost reply or a button that's pressed twice does no harm, and no other key ever shows them.
+//
+// The code comes first, and then the terms and proofs for its claims. Those for secrecy are in
+// deal_secrecy.stet.
+part deal_secrecy
+
 import ./cards { Card }
 import ./opening { LaidThree, Layout, red_threes }
 import ./refusal { Refusal }
@@ -51,6 +56,138 @@ pub type Deal {
   claim every method {
     if fails { identical(self, old self) }
   }
+
+pub fn Deal.new(order: [Card], hand_sizes: [Count], is_opened: Bool = false) -> Deal {
+  proved require hand_sizes.sum() <= order.size
+  proved require if is_opened { opening.has_room(order, hand_sizes) }
+  claim result.dealt() == order and result.hand_sizes == hand_sizes and result.is_untouched()
+  claim result.is_opened == is_opened
+
+  layout = if is_opened {
+    opening.open(order, hand_sizes)
+  } else {
+    Layout.as_delivered(order, hand_sizes.sum())
+  }
+
+  Deal {
+    hand_sizes: copy hand_sizes,
+    is_opened,
+    order: copy order,
+    layout,
+    hand_keys: List<PickupKey?>.filled(hand_sizes.size, none),
+  }
+}
+
+// ## Picking up
+
+pub fn Deal.take_hand(edit self, seat: Size, key: PickupKey) -> List<Card> {
+  claim succeeds == (old self).may_take(seat, key)
+  claim @promised_draws() == (old self).promised_draws()
+  claim if succeeds {
+    @is_after_taking(old self, seat, key) and result == @hand(seat)
+  }
+
+  if seat >= @hand_sizes.size { fail Refusal.no_such_seat }
+  if @hand_keys[seat] is some(holder) and holder != key { fail Refusal.hand_taken }
+  @hand_keys[seat] = key
+  start = @hand_sizes[..seat].sum()
+  copy @layout.hands[start..start + @hand_sizes[seat]]
+}
+
+// There's no card if the pile of an opened game ends on red threes.
+pub fn Deal.draw(edit self, seat: Size?, key: PickupKey) -> Card? {
+  claim succeeds == (old self).may_draw(seat, key)
+  claim (fails Refusal.no_such_seat) == (seat is some(named) and named >= @hand_sizes.size)
+  claim (fails Refusal.seat_needed) == (seat is none and @is_opened)
+  claim (fails Refusal.key_in_use)
+    == (not (fails Refusal.no_such_seat) and (old self).has_drawn_for_another(seat, key))
+  claim if fails Refusal.pile_empty { (old self).promised_draws() == 0 }
+  claim succeeds
+    or (fails Refusal.no_such_seat)
+    or (fails Refusal.seat_needed)
+    or (fails Refusal.key_in_use)
+    or (fails Refusal.pile_empty)
+  claim if succeeds {
+    @is_after_drawing(old self, seat, key) and @drawn_by(key) == result
+  }
+
+  if seat is some(named) and named >= @hand_sizes.size { fail Refusal.no_such_seat }
+  if seat is none and @is_opened { fail Refusal.seat_needed }
+  if @draw_keys.find(key) is some(depth) {
+    if seat is some(named) and @draw_seats[depth] is some(owner) and owner != named {
+      fail Refusal.key_in_use
+    }
+
+    return @drawn.get(depth)
+  }
+
+  if @pile_size() == 0 { fail Refusal.pile_empty }
+
+  pile = @order[@order.size - @pile_size()..]
+  @draw_keys.push(key)
+  @draw_seats.push(seat)
+  for depth, card in pile {
+    invariant @drawn == old @drawn and (depth == 0 or @is_opened)
+    invariant @layout.threes.size == old @layout.threes.size + depth
+      and (old @layout.threes).is_prefix_of(@layout.threes)
+    invariant opening.cards_of(@layout.threes)
+      == opening.cards_of(old @layout.threes) + pile[..depth]
+    invariant every at in 0..depth {
+      pile[at].is_red_three()
+        and @layout.threes[old @layout.threes.size + at].card == pile[at]
+        and seat == @layout.threes[old @layout.threes.size + at].seat
+    }
+
+    if @is_opened and card.is_red_three() and seat is some(named) {
+      @layout.threes.push(LaidThree { seat: named, card })
+    } else {
+      @drawn.push(card)
+      prove pile == pile[..depth] + [card] + @pile() and pile == (old self).pile()
+      return card
+    }
+  }
+
+  prove @pile().is_empty() and pile == (old self).pile()
+  prove opening.cards_of(@layout.threes) == opening.cards_of(old @layout.threes) + pile
+  none
+}
+
+// ## What anyone may see
+
+pub fn Deal.pile_size(self) -> Size { @order.size - @layout.size() - @drawn.size }
+
+// Red threes at the bottom of an opened pile take a draw of their own. Counting it would give away
+// the bottom card, so it's left out until they're all that remains, which anyone can work out.
+pub fn Deal.draws_left(self) -> Size {
+  claim result == @promised_draws()
+
+  if not @is_opened or @pile_size() == 0 { return @pile_size() }
+  max(@order.last_items(@pile_size()).count(card => not card.is_red_three()), 1)
+}
+
+// Whether each hand has been picked up.
+pub fn Deal.taken(self) -> List<Bool> { @hand_keys.map(key => key is not none) }
+
+// Only the face-up part of the layout leaves this module.
+pub fn Deal.upcards(self) -> [Card] { @layout.upcards }
+
+pub fn Deal.threes(self) -> [LaidThree] { @layout.threes }
+
+// ## Specs: where the cards are
+
+// All the cards, as they were delivered.
+pub spec fn Deal.dealt(self) -> [Card] { @order }
+
+// The cards that are still face down in the pile, from the top.
+pub spec fn Deal.pile(self) -> [Card] { @order[@layout.size() + @drawn.size..] }
+
+pub spec fn Deal.hand(self, seat: Int) -> [Card] {
+  require 0 <= seat < @hand_sizes.size
+
+  request.hand_in(@layout.hands, @hand_sizes, seat)
+}
+
+// ## Specs and proofs: picking up
 
 // The cards don't change during play, and whatever has been picked up stays with its key.
 pub spec fn Deal.follows(self, before: Deal) -> Bool {
@@ -161,55 +298,7 @@ pub proof fn Deal.card_stays_with_its_seat(
   claim later.draw_keys.find(key) == before.draw_keys.size
 }
 
-// All the cards, as they were delivered.
-pub spec fn Deal.dealt(self) -> [Card] { @order }
-
-// The cards that are still face down in the pile, from the top.
-pub spec fn Deal.pile(self) -> [Card] { @order[@layout.size() + @drawn.size..] }
-
-pub spec fn Deal.hand(self, seat: Int) -> [Card] {
-  require 0 <= seat < @hand_sizes.size
-
-  request.hand_in(@layout.hands, @hand_sizes, seat)
-}
-
-// Whether two deals look alike to someone who sees only the face-up cards, and the others' backs.
-pub spec fn Deal.looks_like(self, other: Deal) -> Bool {
-  @hand_sizes == other.hand_sizes
-    and @order.size == other.order.size
-    and @is_opened == other.is_opened
-    and @layout.upcards == other.layout.upcards
-    and @layout.threes == other.layout.threes
-    and @drawn.size == other.drawn.size
-    and @draw_keys.size == other.draw_keys.size
-    and @hand_keys.map(key => key is none) == other.hand_keys.map(key => key is none)
-}
-
-// Whether a key holds the same hands in both deals, and has made the same draw for the same seat.
-pub spec fn Deal.agrees_on(self, other: Deal, key: PickupKey) -> Bool {
-  @draw_keys.find(key) == other.draw_keys.find(key)
-    and @seat_of(key) == other.seat_of(key)
-    and every seat in 0..@hand_keys.size { @is_held_by(seat, key) == other.is_held_by(seat, key) }
-}
-
-// Two deals that look alike still do after the same draw, if it lays out the same red threes.
-pub proof fn Deal.draws_look_alike(
-  self,
-  other: Deal,
-  before: Deal,
-  other_before: Deal,
-  seat: Size?,
-  key: PickupKey,
-  known: [PickupKey],
-) {
-  require before.looks_like(other_before) and known.has(key)
-  require every each in known { before.agrees_on(other_before, each) }
-  require @is_after_drawing(before, seat, key) and other.is_after_drawing(other_before, seat, key)
-  require before.has_drawn(key) or before.threes_on_top() == other_before.threes_on_top()
-  claim @looks_like(other) and every each in known { @agrees_on(other, each) }
-
-  prove before.has_drawn(key) == other_before.has_drawn(key)
-}
+// ## Specs and proofs: LEFT
 
 // The number that LEFT gives: a draw for each card that can be given, or else one to lay out the
 // last red threes.
@@ -231,138 +320,3 @@ pub proof fn Deal.draws_count_down(self, before: Deal, seat: Size?, key: PickupK
     @promised_draws() == before.promised_draws() - used
   }
 }
-
-// **Secrecy.** The number follows from the deck and the face-up cards.
-pub proof fn Deal.promises_alike(self, other: Deal) {
-  require @looks_like(other) and is_permutation(@dealt(), other.dealt())
-  claim @promised_draws() == other.promised_draws()
-
-  if @is_opened {
-    @hidden_threes_are_in_pile()
-    other.hidden_threes_are_in_pile()
-    prove red_threes(@order) == red_threes(other.order)
-  }
-}
-
-proof fn Deal.hidden_threes_are_in_pile(self) {
-  require @is_opened
-  claim red_threes(@pile())
-    == red_threes(@order) - red_threes(@layout.upcards) - @layout.threes.size
-
-  // The hands and the draws are the only other cards that aren't face up.
-  prove red_threes(@layout.hands + @drawn) == 0
-  prove red_threes(opening.cards_of(@layout.threes)) == @layout.threes.size
-  prove red_threes(@layout.cards() + @drawn + @pile()) == red_threes(@order)
-}
-
-pub fn Deal.new(order: [Card], hand_sizes: [Count], is_opened: Bool = false) -> Deal {
-  proved require hand_sizes.sum() <= order.size
-  proved require if is_opened { opening.has_room(order, hand_sizes) }
-  claim result.dealt() == order and result.hand_sizes == hand_sizes and result.is_untouched()
-  claim result.is_opened == is_opened
-
-  layout = if is_opened {
-    opening.open(order, hand_sizes)
-  } else {
-    Layout.as_delivered(order, hand_sizes.sum())
-  }
-
-  Deal {
-    hand_sizes: copy hand_sizes,
-    is_opened,
-    order: copy order,
-    layout,
-    hand_keys: List<PickupKey?>.filled(hand_sizes.size, none),
-  }
-}
-
-pub fn Deal.take_hand(edit self, seat: Size, key: PickupKey) -> List<Card> {
-  claim succeeds == (old self).may_take(seat, key)
-  claim @promised_draws() == (old self).promised_draws()
-  claim if succeeds {
-    @is_after_taking(old self, seat, key) and result == @hand(seat)
-  }
-
-  if seat >= @hand_sizes.size { fail Refusal.no_such_seat }
-  if @hand_keys[seat] is some(holder) and holder != key { fail Refusal.hand_taken }
-  @hand_keys[seat] = key
-  start = @hand_sizes[..seat].sum()
-  copy @layout.hands[start..start + @hand_sizes[seat]]
-}
-
-// There's no card if the pile of an opened game ends on red threes.
-pub fn Deal.draw(edit self, seat: Size?, key: PickupKey) -> Card? {
-  claim succeeds == (old self).may_draw(seat, key)
-  claim (fails Refusal.no_such_seat) == (seat is some(named) and named >= @hand_sizes.size)
-  claim (fails Refusal.seat_needed) == (seat is none and @is_opened)
-  claim (fails Refusal.key_in_use)
-    == (not (fails Refusal.no_such_seat) and (old self).has_drawn_for_another(seat, key))
-  claim if fails Refusal.pile_empty { (old self).promised_draws() == 0 }
-  claim succeeds
-    or (fails Refusal.no_such_seat)
-    or (fails Refusal.seat_needed)
-    or (fails Refusal.key_in_use)
-    or (fails Refusal.pile_empty)
-  claim if succeeds {
-    @is_after_drawing(old self, seat, key) and @drawn_by(key) == result
-  }
-
-  if seat is some(named) and named >= @hand_sizes.size { fail Refusal.no_such_seat }
-  if seat is none and @is_opened { fail Refusal.seat_needed }
-  if @draw_keys.find(key) is some(depth) {
-    if seat is some(named) and @draw_seats[depth] is some(owner) and owner != named {
-      fail Refusal.key_in_use
-    }
-
-    return @drawn.get(depth)
-  }
-
-  if @pile_size() == 0 { fail Refusal.pile_empty }
-
-  pile = @order[@order.size - @pile_size()..]
-  @draw_keys.push(key)
-  @draw_seats.push(seat)
-  for depth, card in pile {
-    invariant @drawn == old @drawn and (depth == 0 or @is_opened)
-    invariant @layout.threes.size == old @layout.threes.size + depth
-      and (old @layout.threes).is_prefix_of(@layout.threes)
-    invariant opening.cards_of(@layout.threes)
-      == opening.cards_of(old @layout.threes) + pile[..depth]
-    invariant every at in 0..depth {
-      pile[at].is_red_three()
-        and @layout.threes[old @layout.threes.size + at].card == pile[at]
-        and seat == @layout.threes[old @layout.threes.size + at].seat
-    }
-
-    if @is_opened and card.is_red_three() and seat is some(named) {
-      @layout.threes.push(LaidThree { seat: named, card })
-    } else {
-      @drawn.push(card)
-      prove pile == pile[..depth] + [card] + @pile() and pile == (old self).pile()
-      return card
-    }
-  }
-
-  prove @pile().is_empty() and pile == (old self).pile()
-  prove opening.cards_of(@layout.threes) == opening.cards_of(old @layout.threes) + pile
-  none
-}
-
-pub fn Deal.pile_size(self) -> Size { @order.size - @layout.size() - @drawn.size }
-
-// Red threes at the bottom of an opened pile take a draw of their own. Counting it would give away
-// the bottom card, so it's left out until they're all that remains, which anyone can work out.
-pub fn Deal.draws_left(self) -> Size {
-  claim result == @promised_draws()
-
-  if not @is_opened or @pile_size() == 0 { return @pile_size() }
-  max(@order.last_items(@pile_size()).count(card => not card.is_red_three()), 1)
-}
-
-// Whether each hand has been picked up.
-pub fn Deal.taken(self) -> List<Bool> { @hand_keys.map(key => key is not none) }
-
-// Only the face-up part of the layout leaves this module.
-pub fn Deal.upcards(self) -> [Card] { @layout.upcards }
-
-pub fn Deal.threes(self) -> [LaidThree] { @layout.threes }
