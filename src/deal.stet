@@ -15,31 +15,38 @@ import ./request { Count }
 // Only its size can be checked. README.md says how to make one that can't be guessed.
 pub type PickupKey = Text where 8 <= it.size <= 64
 
+// A draw is kept, so that its key can repeat it.
+data Draw {
+  key: PickupKey,
+  seat: Size?,  // the one that it first named, if any
+  card: Card?,  // none if the pile had only red threes to lay out
+}
+
 // Seats are numbered from 0 here.
 pub type Deal {
   pub readonly hand_sizes: List<Count>,
   pub readonly is_opened: Bool,
-  order: List<Card>,  // as it was delivered, and what's left of the pile is the end of it
-  layout: Layout,     // as it stands after any opening, with the threes that draws have laid out
-  drawn: List<Card> = [],
-  hand_keys: List<PickupKey?>,      // the key that took each hand
-  draw_keys: List<PickupKey> = [],  // the key that made each draw
-  draw_seats: List<Size?> = [],     // the seat that each draw first named, if any
+  order: List<Card>,            // as it was delivered, and what's left of the pile is the end of it
+  layout: Layout,               // after any opening, and with the threes that draws have laid out
+  hand_keys: List<PickupKey?>,  // the key that took each hand
+  draws: List<Draw> = [],       // in the order that they were made
 }
   claim @hand_keys.size == @hand_sizes.size and @layout.hands.size == @hand_sizes.sum()
-  claim @draw_seats.size == @draw_keys.size
-  claim @layout.size() + @drawn.size <= @order.size
+  claim @layout.size() + @drawn().size <= @order.size
 
   // Only the last draw can go without a card, when the pile ends on red threes.
-  claim @draw_keys.size == @drawn.size
-    or (@draw_keys.size == @drawn.size + 1 and @is_opened and @pile().is_empty())
+  claim if @draws.last() is some(last) and last.card is none {
+    @drawn().size == @draws.size - 1 and @is_opened and @pile().is_empty()
+  } else {
+    @drawn().size == @draws.size
+  }
 
   // **Every card is in exactly one place.**
-  claim is_permutation(@layout.cards() + @drawn + @pile(), @order)
+  claim is_permutation(@layout.cards() + @drawn() + @pile(), @order)
 
   // **In an opened game, no hand and no draw has a red three.**
   claim if @is_opened {
-    every card in @layout.hands + @drawn { not card.is_red_three() }
+    every card in @layout.hands + @drawn() { not card.is_red_three() }
   }
 
   claim if @is_opened {
@@ -47,7 +54,7 @@ pub type Deal {
       and opening.are_replaced(@layout.hands, @order[..@layout.hands.size])
       and opening.are_laid_out(@layout.threes, @hand_sizes.size)
   } else {
-    (@layout.hands + @drawn).is_prefix_of(@order)
+    (@layout.hands + @drawn()).is_prefix_of(@order)
       and @layout.upcards.is_empty()
       and @layout.threes.is_empty()
   }
@@ -111,50 +118,60 @@ pub fn Deal.draw(edit self, seat: Size?, key: PickupKey) -> Card? {
     @is_after_drawing(old self, seat, key) and @drawn_by(key) == result
   }
 
-  if seat is some(named) and named >= @hand_sizes.size { fail Refusal.no_such_seat }
-  if seat is none and @is_opened { fail Refusal.seat_needed }
-  if @draw_keys.find(key) is some(depth) {
-    if seat is some(named) and @draw_seats[depth] is some(owner) and owner != named {
-      fail Refusal.key_in_use
-    }
-
-    return @drawn.get(depth)
-  }
-
+  @check_drawing_seat(seat)
+  if @draws.find_where(draw => draw.key == key) is some(at) { return @draws[at].repeat_for(seat) }
   if @pile_size() == 0 { fail Refusal.pile_empty }
 
-  pile = @order[@order.size - @pile_size()..]
-  @draw_keys.push(key)
-  @draw_seats.push(seat)
-  for depth, card in pile {
-    invariant @drawn == old @drawn and (depth == 0 or @is_opened)
-    invariant @layout.threes.size == old @layout.threes.size + depth
-      and (old @layout.threes).is_prefix_of(@layout.threes)
-    invariant opening.cards_of(@layout.threes)
-      == opening.cards_of(old @layout.threes) + pile[..depth]
-    invariant every at in 0..depth {
-      pile[at].is_red_three()
-        and @layout.threes[old @layout.threes.size + at].card == pile[at]
-        and seat == @layout.threes[old @layout.threes.size + at].seat
-    }
+  if @is_opened and seat is some(named) { @lay_out_threes(named) }
+  @draw_top_card(seat, key)
+}
 
-    if @is_opened and card.is_red_three() and seat is some(named) {
-      @layout.threes.push(LaidThree { seat: named, card })
-    } else {
-      @drawn.push(card)
-      prove pile == pile[..depth] + [card] + @pile() and pile == (old self).pile()
-      return card
-    }
+fn Deal.check_drawing_seat(self, seat: Size?) {
+  if seat is some(named) and named >= @hand_sizes.size { fail Refusal.no_such_seat }
+  if seat is none and @is_opened { fail Refusal.seat_needed }
+}
+
+// Shows the card again, unless it was drawn for another seat.
+fn Draw.repeat_for(self, seat: Size?) -> Card? {
+  if seat is some(named) and @seat is some(owner) and owner != named { fail Refusal.key_in_use }
+  @card
+}
+
+// Lays out any red threes that are on top of the pile.
+fn Deal.lay_out_threes(edit self, seat: Size) {
+  proved require @is_opened and seat < @hand_sizes.size
+
+  pile = @order.last_items(@pile_size())
+  threes = pile[..pile.find_where(card => not card.is_red_three()) else pile.size]
+  for at, card in threes {
+    invariant @layout.threes
+      == old @layout.threes + threes[..at].map(each => LaidThree { seat, card: each })
+
+    @layout.threes.push(LaidThree { seat, card })
   }
 
-  prove @pile().is_empty() and pile == (old self).pile()
-  prove opening.cards_of(@layout.threes) == opening.cards_of(old @layout.threes) + pile
-  none
+  // The layout has gained just the cards that the pile has lost.
+  prove opening.cards_of(@layout.threes) == opening.cards_of(old @layout.threes) + threes
+  prove (old self).pile() == threes + @pile()
+}
+
+fn Deal.draw_top_card(edit self, seat: Size?, key: PickupKey) -> Card? {
+  proved require @drawn().size == @draws.size and @threes_on_top().is_empty()
+  proved require @is_opened or not @pile().is_empty()
+
+  card = @order.last_items(@pile_size()).first()
+  @draws.push(Draw { key, seat, card })
+  card
 }
 
 // ## What anyone may see
 
-pub fn Deal.pile_size(self) -> Size { @order.size - @layout.size() - @drawn.size }
+pub fn Deal.pile_size(self) -> Size {
+  claim result == @pile().size
+
+  if @draws.last() is some(last) and last.card is none { return 0 }
+  @order.size - @layout.size() - @draws.size
+}
 
 // Red threes at the bottom of an opened pile take a draw of their own. Counting it would give away
 // the bottom card, so it's left out until they're all that remains, which anyone can work out.
@@ -178,8 +195,11 @@ pub fn Deal.threes(self) -> [LaidThree] { @layout.threes }
 // All the cards, as they were delivered.
 pub spec fn Deal.dealt(self) -> [Card] { @order }
 
+// The cards that the draws have given, in order.
+spec fn Deal.drawn(self) -> [Card] { @draws.filter_map(draw => draw.card) }
+
 // The cards that are still face down in the pile, from the top.
-pub spec fn Deal.pile(self) -> [Card] { @order[@layout.size() + @drawn.size..] }
+pub spec fn Deal.pile(self) -> [Card] { @order[@layout.size() + @drawn().size..] }
 
 pub spec fn Deal.hand(self, seat: Int) -> [Card] {
   require 0 <= seat < @hand_sizes.size
@@ -197,10 +217,8 @@ pub spec fn Deal.follows(self, before: Deal) -> Bool {
     and @layout.hands == before.layout.hands
     and @layout.upcards == before.layout.upcards
     and before.layout.threes.is_prefix_of(@layout.threes)
-    and before.drawn.is_prefix_of(@drawn)
+    and before.draws.is_prefix_of(@draws)
     and @hand_keys.size == before.hand_keys.size
-    and before.draw_keys.is_prefix_of(@draw_keys)
-    and before.draw_seats.is_prefix_of(@draw_seats)
     and every seat, key in before.hand_keys { key is none or @hand_keys[seat] == key }
 }
 
@@ -208,26 +226,22 @@ pub spec fn Deal.is_held_by(self, seat: Int, key: PickupKey) -> Bool {
   0 <= seat < @hand_keys.size and @hand_keys[seat] == key
 }
 
-// The nth key to draw holds the nth card that was drawn.
-pub spec fn Deal.drawn_by(self, key: PickupKey) -> Card? {
-  depth = @draw_keys.find(key) else return none
-  @drawn.get(depth)
-}
+// A key's place among the draws, if it has made one.
+spec fn Deal.find_draw(self, key: PickupKey) -> Int? { @draws.find_where(draw => draw.key == key) }
 
-pub spec fn Deal.has_drawn(self, key: PickupKey) -> Bool { @draw_keys.has(key) }
+pub spec fn Deal.has_drawn(self, key: PickupKey) -> Bool { @find_draw(key) is not none }
+
+pub spec fn Deal.drawn_by(self, key: PickupKey) -> Card? { @draws[try @find_draw(key)].card }
 
 // The seat that a key has drawn for. There's none if its first draw didn't name one.
-pub spec fn Deal.seat_of(self, key: PickupKey) -> Size? {
-  depth = @draw_keys.find(key) else return none
-  @draw_seats[depth]
-}
+pub spec fn Deal.seat_of(self, key: PickupKey) -> Size? { @draws[try @find_draw(key)].seat }
 
 pub spec fn Deal.has_drawn_for_another(self, seat: Size?, key: PickupKey) -> Bool {
   seat is some(named) and @seat_of(key) is some(owner) and owner != named
 }
 
 pub spec fn Deal.is_untouched(self) -> Bool {
-  @draw_keys.is_empty() and every holder in @hand_keys { holder is none }
+  @draws.is_empty() and every holder in @hand_keys { holder is none }
 }
 
 // A hand goes to the first key that asks for it, and to no other.
@@ -239,16 +253,14 @@ pub spec fn Deal.may_take(self, seat: Int, key: PickupKey) -> Bool {
 pub spec fn Deal.is_after_taking(self, before: Deal, seat: Int, key: PickupKey) -> Bool {
   @follows(before)
     and @is_held_by(seat, key)
-    and @draw_keys == before.draw_keys
-    and @draw_seats == before.draw_seats
-    and @drawn == before.drawn
+    and @draws == before.draws
     and @layout.threes == before.layout.threes
     and every other, holder in before.hand_keys { other == seat or @hand_keys[other] == holder }
 }
 
 pub spec fn Deal.may_draw(self, seat: Size?, key: PickupKey) -> Bool {
   (if seat is some(named) { named < @hand_sizes.size } else { not @is_opened })
-    and (@draw_keys.has(key) or not @pile().is_empty())
+    and (@has_drawn(key) or not @pile().is_empty())
     and not @has_drawn_for_another(seat, key)
 }
 
@@ -264,16 +276,14 @@ pub spec fn Deal.is_after_drawing(self, before: Deal, seat: Size?, key: PickupKe
   laid = before.threes_on_top()
   @follows(before)
     and @hand_keys == before.hand_keys
-    and if before.draw_keys.has(key) {
+    and if before.has_drawn(key) {
       self == before
     } else {
-      @draw_keys == before.draw_keys + [key]
-        and @draw_seats == before.draw_seats + [seat]
+      @draws == before.draws + [Draw { key, seat, card: before.pile().get(laid.size) }]
         and @layout.threes.size == before.layout.threes.size + laid.size
         and (every at, three in @layout.threes[before.layout.threes.size..] {
           three.card == laid[at] and seat == three.seat
         })
-        and @drawn == before.drawn + before.pile()[laid.size..].first_items(1)
     }
 }
 
@@ -290,12 +300,12 @@ pub proof fn Deal.card_stays_with_its_seat(
   require not before.has_drawn(key) and before.may_draw(seat, key)
   require @is_after_drawing(before, seat, key) and later.follows(self)
   claim every asker: Size, asking_key: PickupKey {
-    if later.draw_keys.find(asking_key) == before.draw_keys.size {
+    if later.find_draw(asking_key) == before.draws.size {
       later.may_draw(asker, asking_key) == (asker == seat)
     }
   }
 
-  claim later.draw_keys.find(key) == before.draw_keys.size
+  claim later.find_draw(key) == before.draws.size
 }
 
 // ## Specs and proofs: LEFT
@@ -318,5 +328,16 @@ pub proof fn Deal.draws_count_down(self, before: Deal, seat: Size?, key: PickupK
   claim if before.may_draw(seat, key) and @is_after_drawing(before, seat, key) {
     used = if before.has_drawn(key) or @has_only_threes_left() { 0 } else { 1 }
     @promised_draws() == before.promised_draws() - used
+  }
+
+  // A new draw takes the threes on top from the pile, and any card that's under them.
+  if before.may_draw(seat, key)
+      and @is_after_drawing(before, seat, key)
+      and not before.has_drawn(key) {
+    laid = before.threes_on_top()
+    given = before.pile()[laid.size..].first_items(1)
+    prove @drawn().size == before.drawn().size + given.size
+    prove before.pile() == laid + given + @pile()
+    prove red_threes(laid) == laid.size
   }
 }

@@ -8,14 +8,14 @@ pub spec fn Deal.looks_like(self, other: Deal) -> Bool {
     and @is_opened == other.is_opened
     and @layout.upcards == other.layout.upcards
     and @layout.threes == other.layout.threes
-    and @drawn.size == other.drawn.size
-    and @draw_keys.size == other.draw_keys.size
+    and @drawn().size == other.drawn().size
+    and @draws.size == other.draws.size
     and @hand_keys.map(key => key is none) == other.hand_keys.map(key => key is none)
 }
 
 // Whether a key holds the same hands in both deals, and has made the same draw for the same seat.
 pub spec fn Deal.agrees_on(self, other: Deal, key: PickupKey) -> Bool {
-  @draw_keys.find(key) == other.draw_keys.find(key)
+  @find_draw(key) == other.find_draw(key)
     and @seat_of(key) == other.seat_of(key)
     and every seat in 0..@hand_keys.size { @is_held_by(seat, key) == other.is_held_by(seat, key) }
 }
@@ -57,7 +57,7 @@ proof fn Deal.hidden_threes_are_in_pile(self) {
     == red_threes(@order) - red_threes(@layout.upcards) - @layout.threes.size
 
   // The hands and the draws are the only other cards that aren't face up.
-  prove red_threes(@layout.hands + @drawn) == 0
+  prove red_threes(@layout.hands + @drawn()) == 0
   prove red_threes(opening.cards_of(@layout.threes)) == @layout.threes.size
-  prove red_threes(@layout.cards() + @drawn + @pile()) == red_threes(@order)
+  prove red_threes(@layout.cards() + @drawn() + @pile()) == red_threes(@order)
 }
