@@ -20,6 +20,22 @@ pub spec fn Deal.agrees_on(self, other: Deal, key: PickupKey) -> Bool {
     and every seat in 0..@hand_keys.size { @is_held_by(seat, key) == other.is_held_by(seat, key) }
 }
 
+// Two deals that look alike still do after the same hand is taken with the same key.
+pub proof fn Deal.takes_look_alike(
+  self,
+  other: Deal,
+  before: Deal,
+  other_before: Deal,
+  seat: Size,
+  key: PickupKey,
+  known: [PickupKey],
+) {
+  require before.looks_like(other_before)
+  require every each in known { before.agrees_on(other_before, each) }
+  require @is_after_taking(before, seat, key) and other.is_after_taking(other_before, seat, key)
+  claim @looks_like(other) and every each in known { @agrees_on(other, each) }
+}
+
 // Two deals that look alike still do after the same draw, if it lays out the same red threes.
 pub proof fn Deal.draws_look_alike(
   self,

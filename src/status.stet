@@ -1,4 +1,5 @@
-// The status line, which is the reply to most commands, and the lines for TABLE and LEFT.
+// The status line, which is the reply to most commands, and the lines for TABLE and LEFT. Anyone
+// may see these, so secrecy.stet proves that they give away no card during play.
 import ./cards { Card }
 import ./machine { Machine }
 import ./opening { LaidThree }
@@ -18,36 +19,6 @@ pub fn line(machine: Machine) -> Text {
     }
     :jammed(run, _) => "jammed {progress_fields(run.progress())} retries={machine.retries}"
     :playing(deal) => playing_line(deal.hand_sizes, deal.taken(), deal.pile_size())
-  }
-}
-
-// **Secrecy.** During play, each line is the same wherever the face-down cards are, and whichever
-// keys picked them up.
-pub proof fn line_hides_the_cards(one: Machine, other: Machine) {
-  claim if one.phase is :playing(deal)
-      and other.phase is :playing(alike)
-      and deal.looks_like(alike) {
-    line(one) == line(other)
-  }
-
-  claim if one.phase is :playing(deal)
-      and other.phase is :playing(alike)
-      and deal.looks_like(alike) {
-    table_line(one) == table_line(other)
-  }
-
-  claim if one.phase is :playing(deal)
-      and other.phase is :playing(alike)
-      and deal.looks_like(alike)
-      and one.deck == other.deck {
-    left_line(one) == left_line(other)
-  }
-
-  if one.phase is :playing(deal)
-      and other.phase is :playing(alike)
-      and deal.looks_like(alike)
-      and one.deck == other.deck {
-    deal.promises_alike(alike)
   }
 }
 
