@@ -1,19 +1,41 @@
 # Card dealing machine
 
-A TCP server that simulates a tabletop card dealer, for whoever builds its large-button remote. The machine reads each card of a stack, checks them against the declared deck, sorts them through a few pockets, and delivers shuffled or prepared hands and a draw pile. It can also open a canasta hand, by turning up a card and replacing the red threes.
+This is a TCP server that simulates a tabletop card dealer. The dealer is for residents with stiff hands who still want their weekly canasta, a rummy game played with two packs and jokers. The server is for whoever builds their large-button remote, so that it can be tried without the machine.
+
+The machine reads each card of a stack, checks them against the declared deck, sorts them through a few pockets, and delivers shuffled or prepared hands and a draw pile. It can also open a canasta hand, by turning up a card and replacing the red threes.
+
+## Dealing a game of canasta
+Build the server and start it.
 
     stet build
     tmp/main --listen 127.0.0.1:7000
 
-`--pockets` sets the number of sorting pockets (2 to 16, and 4 by default). `--card-time` sets how long one card takes to move. At the default of `20ms`, a canasta deal takes about 13 seconds, and `0s` makes it immediate.
-
-All connections share one machine, which starts empty and isn't saved. There's no sign-in or encryption, so listen only where you trust every caller.
-
-## A session
-Connect with `nc 127.0.0.1 7000`, and type the lines that follow `>`, but with keys of your own (see **Keys** below).
+In another terminal, connect with `nc 127.0.0.1 7000`, and type the lines that follow `>`. They load the cards, deal to four players, and wait about 13 seconds for the hands. The first player then looks at the table, picks up a hand, draws a card and asks how many draws are left. `END` puts the cards back in the hopper.
 
     > LOAD CANASTA
     OK idle hopper=108 deck=108
+    > PLAY 4
+    OK reading pass=1/6 fed=0/108 retries=0
+    > WAIT
+    OK playing hands=11,11,11,11 waiting=1,2,3,4 pile=63
+    > TABLE
+    OK table up=QC frozen=no threes=-/-/-/-
+    > TAKE 1 f17459a8e107e8cd52798b2412d8a7a5
+    OK cards JK 4H AD AH 8H 3S QC JK 5S 6S 4C
+    > DRAW 1 d17a3fc6c914aa294288ffc71251cc07
+    OK cards 7S
+    > LEFT
+    OK left draws=58
+    > END
+    OK idle hopper=108 deck=108
+
+The replies to `TABLE`, `TAKE`, `DRAW` and `LEFT` will differ with the shuffle, and so will `pile` in the reply to `WAIT`. The rest will be as shown.
+
+The long word in a `TAKE` or a `DRAW` is a key, which shows those cards again to whoever knows it. These ones work for a trial, but a real remote has to make its own (see **Keys** below).
+
+## A missing card, a jam and a prepared deal
+This carries on from the game above, and every reply will be as shown. The machine notices that a queen is missing. Then it jams during a teaching deal, and still delivers the hands that were asked for.
+
     > REMOVE QS
     OK idle hopper=107 deck=108
     > SHUFFLE 4 11
@@ -41,6 +63,11 @@ Connect with `nc 127.0.0.1 7000`, and type the lines that follow `>`, but with k
     > END
     OK idle hopper=108 deck=108
 
+## Running the server
+`--pockets` sets the number of sorting pockets (2 to 16, and 4 by default). `--card-time` sets how long one card takes to move. The default is `20ms`, and `0s` makes a deal immediate.
+
+All connections share one machine, which starts empty and isn't saved. There's no sign-in or encryption, and whoever asks first gets a hand, so listen only where you trust every caller.
+
 ## The protocol
 A request is one line of words in UTF-8, of up to 8,192 bytes, and gets one line in reply. Only keys are case-sensitive.
 
@@ -48,7 +75,7 @@ A card is a rank (`A`, `2` to `10`, `J`, `Q`, `K`) and a suit (`C`, `D`, `H`, `S
 
 | Request | When | What it does |
 |-|-|-|
-| `STATUS` | any time | Nothing but reply. |
+| `STATUS` | any time | Replies with the status. |
 | `WAIT` | any time | Replies when the machine next halts, or after a minute. If it's at rest, the reply comes at once. |
 | `DECK cards` | between deals | Declares the proper deck, which is `CANASTA` at first. |
 | `LOAD cards` | between deals | Adds cards to the hopper, to be fed in that order. |
