@@ -146,32 +146,70 @@ A draw lays out any red threes on top of the pile for its seat, and gives the ca
 
 A refusal is `ERR name sentence`, and changes nothing. The sentence is for the remote to show, and [src/refusal.stet](src/refusal.stet) lists them all. The connection is closed after `unknown_command`, `line_too_long` and `server_full`.
 
-## What's proved
-These hold for every deck, stack and number of pockets. They're about what the machine does with a command, and the cards and numbers that it works out. Reading the command correctly, and printing those cards and numbers correctly in the reply, are only tested. Secrecy is proved of the printed reply too.
-- **Commands.** A command is accepted whenever the machine's state and cards allow it. Otherwise it's refused, and changes nothing. Only `DECK` changes the deck, and only `JAM` plans a jam.
-- **Release.** No hand or card is given out until the stack is exactly the declared deck, counting duplicates. The exact deck is never reported as a mismatch.
-- **Order.** A prepared deal delivers each seat its hand, and the pile its top cards, in the order that was asked for, whatever order went in. Without `OPEN`, that's how they're picked up.
-- **Opening.** An opening never runs out of cards. It turns cards from the top of the pile as far as the first that isn't a joker, a two or a red three. It lays out only red threes, and leaves every other card of a hand where it was delivered.
-- **Red threes.** In an opened game, no hand and no draw gives a red three.
-- **Secrecy.** During play, no reply or refusal gives away a face-down card or another remote's key. A caller sees only the cards that its own key picks up, and those that are face up. After `END`, the machine keeps no trace of the deal's order. After `STOP` or `CLEAR`, the hopper doesn't show that order either, apart from which card was lost. The proof doesn't cover how long a reply takes, or a caller who guesses a key. Nothing limits guesses, so make keys by the rule above.
-- **No card goes astray.** `LOAD` and `REMOVE` add or take just the cards that they name, `UNLOAD` takes them all, and `CLEAR LOST` loses one copy of the stuck card. Nothing else loses or doubles a card. During play, every card of the deck is in exactly one place: a hand, a draw, face up or the pile.
-- **Completion.** Between deals, a request that fits the deck is accepted. If the stack is the deck, it's dealt in a fixed number of passes, counted from the start or the last `CLEAR`. That supposes that the motor keeps running, the system supplies random numbers, a hard jam gets a plain `CLEAR`, and nobody stops the deal or keeps planning jams.
-- **Picking up.** A game begins with nothing taken or drawn, and only `END` ends it. A hand goes to the first key that asks for it and to no other. A new key draws the top card, once an opened game has laid out any red threes on top for that seat. That key never gets a different card, and moves nothing more. `TAKE` and `DRAW` pick up nothing else, and `TABLE` changes nothing.
-- **One card, one seat.** A card that was drawn for one seat is never given to a draw that names another, though a deck with duplicates may give the other seat a second copy. The key is refused for any other seat, and its own seat can repeat it until `END`. A draw that was first made without a seat belongs to none.
-- **Waiting.** When the machine halts, its status at that moment is kept for every remote that's waiting, and nothing but a halt does that. No later command or deal changes it, and nor does another remote's `WAIT`. That a `WAIT` joins those remotes, wakes and sends what was kept for it is only tested.
-- **Draws left.** `LEFT` changes nothing. The machine's count never promises a draw that's then refused with `pile_empty`. It's the count described above, and is 0 just when the pile is empty. Each new draw, by any remote, takes one off it, unless it leaves only red threes in an opened game. Taking a hand, repeating a draw and a refused draw all leave it as it was.
-- **Fairness.** The shuffle makes every order of the unnamed cards equally likely, if the system's random numbers are fair. It shuffles the declared deck, so the way that the cards were loaded makes no difference. The order is chosen once every card has been read, and the passes deliver just that order. `CLEAR` begins again from the reading.
-- **No panics.** Parsing a line, carrying out a command and moving a card never panic, short of running out of memory or having 2^56 soft jams in one deal.
+## What's proved, and what's only tested
+`stet prove` checks the proofs, and `stet test --scripts` runs the tests.
 
-## What's only tested
-- That a line is parsed as the command that it spells, that this command is the one carried out, and that its reply is sent.
-- That a reply prints the right cards and numbers, in the right order and words. That includes `LEFT`'s count, `TABLE`'s seats and `frozen`, and the lists in a mismatch. Which refusal is given is only tested too.
-- That `STATUS` and `WAIT` send the same status line that's proved to give away no card.
-- That a `WAIT` is answered at its halt, after its minute or at a shutdown. Each kind of halt is tried with several remotes waiting, and random requests straight afterwards.
-- Which cards count as red threes, and which freeze the discard pile. That's tried for every card. The sizes of `PLAY`'s hands are tested too.
-- Which card replaces which red three at the opening, the seat and order that it lays them out in, and that it lays out no more than it has to. Whole games are compared with a plain model of the rules.
-- That a jam comes at the planned card, and that a wrong stack ends in a mismatch and doesn't run for ever.
-- That the motor runs whenever there's a deal, and that if a move did panic, it would log that, put the cards back and carry on.
-- That the proved parts of a shuffle add up to a fair deal, from different stacks and after a jam at any card. That's tried with every sequence of random numbers for four cards.
-- That the progress of a deal says nothing about its order. `CLEAR LOST` is left out, since the mismatch that follows names the lost card.
-- Timing, several remotes at once, a full server, a port that's taken, and shutting down.
+The proofs hold for every deck, stack and number of pockets. They're about what the machine does with a command, and the cards and numbers that it works out. The way to and from the machine is only tested, for every rule below. That means that a line is read as the command that it spells, that this command is the one carried out, and that a reply is sent with the right cards and numbers, in the right order and words. Secrecy alone is also proved of the printed reply.
+
+Timing, several remotes at once, a full server, a port that's taken and shutting down are only tested too.
+
+### Commands
+**Proved:** A command is accepted whenever the machine's state and cards allow it. Otherwise it's refused, and changes nothing. Only `DECK` changes the deck, and only `JAM` plans a jam.
+
+**Only tested:** The right refusal is given, `PLAY` deals hands of the right size, and a jam comes at the planned card.
+
+### The stack has to be the deck
+**Proved:** No hand or card is given out until the stack is exactly the declared deck, counting duplicates. The exact deck is never reported as a mismatch.
+
+**Only tested:** A wrong stack ends in a mismatch and doesn't run for ever, and the status lists the right cards as missing and extra.
+
+### A complete deck gets dealt
+**Proved:** Between deals, a request that fits the deck is accepted. If the stack is the deck, it's dealt in a fixed number of passes, counted from the start or the last `CLEAR`. That supposes that the motor keeps running, the system supplies random numbers, a hard jam gets a plain `CLEAR`, and nobody stops the deal or keeps planning jams.
+
+**Only tested:** The motor runs whenever there's a deal.
+
+### Prepared deals
+**Proved:** A prepared deal delivers each seat its hand, and the pile its top cards, in the order that was asked for, whatever order went in. Without `OPEN`, that's how they're picked up.
+
+### Fair shuffles
+**Proved:** The shuffle makes every order of the unnamed cards equally likely, if the system's random numbers are fair. It shuffles the declared deck, so the way that the cards were loaded makes no difference. The order is chosen once every card has been read, and the passes deliver just that order. `CLEAR` begins again from the reading.
+
+**Only tested:** Those parts add up to a fair deal, from different stacks and after a jam at any card. That's tried with every sequence of random numbers for four cards.
+
+### No card goes astray
+**Proved:** `LOAD` and `REMOVE` add or take just the cards that they name, `UNLOAD` takes them all, and `CLEAR LOST` loses one copy of the stuck card. Nothing else loses or doubles a card. During play, every card of the deck is in exactly one place: a hand, a draw, face up or the pile.
+
+### Openings and red threes
+**Proved:** An opening never runs out of cards. It turns cards from the top of the pile as far as the first that doesn't freeze the discard pile. It lays out only red threes, and leaves every other card of a hand where it was delivered. In an opened game, no hand and no draw gives a red three. `TABLE` changes nothing.
+
+**Only tested:** The red threes are `3D` and `3H`, and the cards that freeze the discard pile are those, the jokers and the twos. That's tried for every card. The opening replaces each red three with the right card, lays it out for the right seat and in the right order, and lays out no more than it has to. `TABLE` shows the right seats and the right `frozen`. For those, whole games are compared with a plain model of the rules.
+
+### Picking up
+**Proved:** A game begins with nothing taken or drawn, and only `END` ends it. A hand goes to the first key that asks for it and to no other. A new key draws the top card, once an opened game has laid out any red threes on top for that seat. That key never gets a different card, and moves nothing more. `TAKE` and `DRAW` pick up nothing else.
+
+### One card, one seat
+**Proved:** A card that was drawn for one seat is never given to a draw that names another, though a deck with duplicates may give the other seat a second copy. The key is refused for any other seat, and its own seat can repeat it until `END`. A draw that was first made without a seat belongs to none.
+
+**Only tested:** The remote gets that refusal as `key_in_use`.
+
+### Draws left
+**Proved:** `LEFT` changes nothing. The machine's count never promises a draw that's then refused with `pile_empty`. It's the count described above, and is 0 just when the pile is empty. Each new draw, by any remote, takes one off it, unless it leaves only red threes in an opened game. Taking a hand, repeating a draw and a refused draw all leave it as it was.
+
+**Only tested:** `LEFT` prints that count.
+
+### Secrecy
+**Proved:** During play, no reply or refusal gives away a face-down card or another remote's key. A caller sees only the cards that its own key picks up, and those that are face up. After `END`, the machine keeps no trace of the deal's order. After `STOP` or `CLEAR`, the hopper doesn't show that order either, apart from which card was lost.
+
+**Only tested:** `STATUS` and `WAIT` send the same status line that's proved to give away no card. The progress of a deal says nothing about its order. That test leaves out `CLEAR LOST`, since the mismatch that follows names the lost card.
+
+Neither covers how long a reply takes, or a caller who guesses a key. Nothing limits guesses, so make keys by the rule above.
+
+### Waiting
+**Proved:** When the machine halts, its status at that moment is kept for every remote that's waiting, and nothing but a halt does that. No later command or deal changes it, and nor does another remote's `WAIT`.
+
+**Only tested:** A `WAIT` joins those remotes, wakes at its halt and sends what was kept for it, or else is answered after its minute or at a shutdown. Each kind of halt is tried with several remotes waiting, and random requests straight afterwards.
+
+### No panics
+**Proved:** Parsing a line, carrying out a command and moving a card never panic, short of running out of memory or having 2^56 soft jams in one deal.
+
+**Only tested:** If a move did panic, the motor would log that, put the cards back and carry on.
