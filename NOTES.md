@@ -41,4 +41,5 @@ These are the ones that neither SPEC.md nor README.md gives.
 ### Connections
 - A blank line counts as an unknown command.
 - A connection is closed after four silent hours, or if one line takes 30 seconds to arrive. The machine carries on without it.
+- A connection that begins like an HTTP request, as in `TAKE 1 HTTP/1.1`, is closed with no reply.
 - A shutdown abandons the deal, and answers the requests that have arrived.
